@@ -1,0 +1,132 @@
+// One library's lending rules: when a loan is renewed, and how long it can be kept.
+import json { Json }
+import time
+import ./calendar { Calendar, Day }
+
+pub type Count = Int where it >= 0
+
+// A century is far beyond any loan, and keeps the arithmetic on days in range.
+pub type Days = Int where 0 <= it <= 36_500
+pub type Period = Days where it >= 1
+
+// A copy that's out on the service's account, as the library reports it.
+pub data Loan {
+  id: Text,
+  edition: Text,
+  due: time.Date,
+  renewals_used: Count,
+  renewable: Bool = true,  // This is false if, say, another reader is waiting for the copy.
+}
+
+pub Loan is Json
+
+pub fn Loan.due_day(self) -> Day { @due.day_number() }
+
+// The day from which a library counts a renewal's period.
+pub type RenewsFrom = renewal_day | due_date
+
+pub data Policy {
+  calendar: Calendar,
+  loan_days: Period,
+  renewal_days: Period,
+  max_renewals: Count,
+  renews_from: RenewsFrom,
+  retry_days: Days,    // How many open days are left for retries after the first try.
+  card_expires: Day?,  // No loan runs past this day.
+}
+
+// The last day on which a copy can be handed in without being late.
+pub fn Policy.return_by(self, due: Day) -> Day { @calendar.open_on_or_before(due) }
+
+// The due date of a loan period that would end on `end`, if it weren't for closed days and the
+// card.
+fn Policy.due_for(self, end: Day) -> Day {
+  claim @calendar.is_open(result)
+  claim if @card_expires is some(expiry) { result <= expiry }
+
+  due = @calendar.open_on_or_after(end)
+  if @card_expires is some(expiry) and due > expiry { @return_by(expiry) } else { due }
+}
+
+pub fn Policy.due_if_renewed(self, due: Day, today: Day) -> Day {
+  match @renews_from {
+    :renewal_day => @due_for(today + @renewal_days)
+    :due_date => @due_for(due + @renewal_days)
+  }
+}
+
+// Waiting never loses time, so the latest day that leaves room for retries is the best one.
+pub proof fn later_is_no_worse(policy: Policy, due: Day, earlier: Day, later: Day) {
+  require earlier <= later
+  claim policy.due_if_renewed(due, earlier) <= policy.due_if_renewed(due, later)
+}
+
+// The latest open day that still leaves `retry_days` more of them by the due date.
+pub fn Policy.first_try(self, due: Day) -> Day {
+  claim result <= due and @calendar.is_open(result)
+  claim @calendar.open_days_after(result, due) == @retry_days
+
+  var day = due, later_open_days = 0
+  while later_open_days < @retry_days or not @calendar.is_open(day) {
+    invariant day <= due and later_open_days <= @retry_days
+    invariant later_open_days == @calendar.open_days_after(day, due)
+
+    if @calendar.is_open(day) { later_open_days += 1 }
+    day -= 1
+  }
+
+  day
+}
+
+// Whether to renew today, supposing that a group needs the copy for longer.
+pub fn Policy.is_time_to_renew(self, due: Day, renewals_used: Count, today: Day) -> Bool {
+  claim result
+    == (renewals_used < @max_renewals
+      and @calendar.is_open(today)
+      and @calendar.open_days_after(today, due) <= @retry_days
+      and @due_if_renewed(due, today) > due)
+
+  // The time that's gained is of use: the library is open on the new, later, due date.
+  claim if @due_if_renewed(due, today) returns new_due {
+    if result { new_due > due and @calendar.is_open(new_due) }
+  }
+
+  renewals_used < @max_renewals
+    and @calendar.is_open(today)
+    and today >= @first_try(due)
+    and @due_if_renewed(due, today) > due
+}
+
+// The day on which a loan will next be renewed, from `earliest` on, or none if it won't be. An
+// overdue loan is given one chance, on the next open day.
+pub fn Policy.next_renewal(self, due: Day, renewals_used: Count, earliest: Day) -> Day? {
+  first = @calendar.open_on_or_after(max(earliest, @first_try(due)))
+  for day in first..=max(first, due) {
+    if @is_time_to_renew(due, renewals_used, day) { return day }
+  }
+
+  none
+}
+
+// The last day that a copy can be kept if every renewal succeeds at its first try. It looks no
+// further than `horizon`, and returns that for a copy that can be kept longer.
+pub fn Policy.keep_until(self, due: Day, renewals_used: Count, today: Day, horizon: Day) -> Day {
+  claim result <= horizon
+
+  var latest_due = due, used = renewals_used, earliest = today
+  while @return_by(latest_due) < horizon {
+    day = @next_renewal(latest_due, used, earliest) else break
+    latest_due = @due_if_renewed(latest_due, day)
+    used += 1
+    earliest = day + 1
+  }
+
+  min(@return_by(latest_due), horizon)
+}
+
+// The same, for a copy that would be borrowed today.
+pub fn Policy.keep_new_copy_until(self, today: Day, horizon: Day) -> Day {
+  due = @due_for(today + @loan_days)
+  if due < today { return min(due, horizon) }  // The card has expired.
+  @keep_until(due, 0, today, horizon)
+}
