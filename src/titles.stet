@@ -1,0 +1,119 @@
+// The books that groups read, and how many copies they're short of.
+import json { Json }
+import time
+import ./calendar { Day }
+
+pub type Name = Text where not it.is_blank(), "can't be blank"
+
+// A group reads from the day that it starts to the day that it finishes, including both.
+pub data Group { name: Name, copies: u16, starts: time.Date, finishes: time.Date }
+  where starts <= finishes, "a group can't finish before it starts"
+
+pub fn Group.first_day(self) -> Day { @starts.day_number() }
+pub fn Group.last_day(self) -> Day { @finishes.day_number() }
+
+pub type Editions = List<Name> where not it.is_empty(), "needs at least one edition"
+
+// Any of a title's editions will do, and the earlier ones are preferred.
+pub data Title { name: Name, editions: Editions, groups: List<Group> }
+pub Title is Json { name as "title" }
+
+// How many copies the groups need on a day.
+fn Title.demand(self, day: Day) -> Int {
+  @groups.sum(group => if group.first_day() <= day <= group.last_day() { group.copies } else { 0 })
+}
+
+// How many more copies are needed on a day than will be there. `kept` has each copy's last day.
+fn Title.lack(self, kept: [Day], day: Day) -> Int {
+  claim result == missing_on(self, kept, day)
+
+  @demand(day) - kept.count(last_day => last_day >= day)
+}
+
+// The same, in the words of the rule, for the claims.
+pub spec fn missing_on(title: Title, kept: [Day], day: Int) -> Int {
+  title.groups.sum(group => {
+    if group.starts.day_number() <= day <= group.finishes.day_number() { group.copies } else { 0 }
+  }) - kept.count(last_day => last_day >= day)
+}
+
+// The days on which the lack can rise: when a group starts, and after a copy has to go back.
+fn Title.turning_days(self, kept: [Day], first: Day, last: Day) -> List<Day> {
+  claim every day in result { first <= day <= last }
+  claim has_turning_days(result, self, kept, first, last)
+
+  if first > last { return [] }
+  starts = @groups.map(group => group.first_day()).filter(day => first <= day <= last)
+  losses = kept.filter(last_day => first <= last_day < last).map(last_day => last_day + 1)
+  starts + losses + [first]
+}
+
+spec fn has_turning_days(days: [Int], title: Title, kept: [Day], first: Int, last: Int) -> Bool {
+  (first > last or days.has(first))
+    and every group in title.groups {
+      if first <= group.first_day() <= last { days.has(group.first_day()) }
+    }
+    and every last_day in kept {
+      if first <= last_day < last { days.has(last_day + 1) }
+    }
+}
+
+// Any other day lacks no more than the day before it.
+proof fn turning_days_are_worst(
+  title: Title,
+  kept: [Day],
+  days: [Int],
+  first: Int,
+  last: Int,
+  worst: Int,
+  day: Int,
+) {
+  require has_turning_days(days, title, kept, first, last) and first <= day <= last
+  require every turning in days { missing_on(title, kept, turning) <= worst }
+  decreases day - first
+  claim missing_on(title, kept, day) <= worst
+
+  if not days.has(day) {
+    turning_days_are_worst(title, kept, days, first, last, worst, day - 1)
+    prove every group in title.groups { group.first_day() != day }
+    prove every last_day in kept { last_day != day - 1 }
+    prove missing_on(title, kept, day) <= missing_on(title, kept, day - 1)
+  }
+}
+
+// The most copies that are lacking on any one day from `first` to `last`.
+pub fn Title.shortage(self, kept: [Day], first: Day, last: Day) -> Size {
+  claim every day in first..=last { missing_on(self, kept, day) <= result }
+  claim result == 0 or any day in first..=last { missing_on(self, kept, day) == result }
+
+  days = @turning_days(kept, first, last)
+  var worst = 0
+  for at, day in days {
+    invariant every done in days[..at] { missing_on(self, kept, done) <= worst }
+    invariant worst == 0 or any done in days { missing_on(self, kept, done) == worst }
+
+    worst = max(worst, @lack(kept, day))
+  }
+
+  prove every day in first..=last { missing_on(self, kept, day) <= worst } by {
+    turning_days_are_worst(self, kept, days, first, last, worst, day)
+  }
+
+  worst
+}
+
+// The first day, from `today` on, on which copies are lacking.
+pub fn Title.first_day_short(self, kept: [Day], today: Day) -> Day? {
+  @turning_days(kept, today, try @last_day()).filter(day => @lack(kept, day) > 0).min()
+}
+
+// The day on which the last group finishes.
+pub fn Title.last_day(self) -> Day? { @groups.map(group => group.last_day()).max() }
+
+// The last day from `first` to `last` on which the groups need more than `others` copies.
+pub fn Title.last_day_needing_more(self, others: Size, first: Day, last: Day) -> Day? {
+  @groups
+    .map(group => min(group.last_day(), last))
+    .filter(day => day >= first and @demand(day) > others)
+    .max()
+}
