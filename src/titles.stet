@@ -12,7 +12,7 @@ pub data Group { name: Name, copies: u16, starts: time.Date, finishes: time.Date
 pub fn Group.first_day(self) -> Day { @starts.day_number() }
 pub fn Group.last_day(self) -> Day { @finishes.day_number() }
 
-pub type Editions = List<Name> where not it.is_empty(), "needs at least one edition"
+pub type Editions = List<Text> where not it.is_empty(), "needs at least one edition"
 
 // Any of a title's editions will do, and the earlier ones are preferred.
 pub data Title { name: Name, editions: Editions, groups: List<Group> }

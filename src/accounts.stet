@@ -1,0 +1,17 @@
+// What a library says about the service's account.
+import json { Json }
+import time
+import ./lending { Loan }
+
+pub data Request {
+  id: Text,
+  edition: Text,
+  collect_by: time.Date? = none,  // This is set once the copy is waiting on the shelf.
+}
+
+pub data Account { loans: List<Loan>, requests: List<Request> }
+  // A loan that was listed twice would be renewed twice.
+  where Set.of(loans.map(loan => loan.id)).size == loans.size, "a loan is listed twice",
+    Set.of(requests.map(request => request.id)).size == requests.size, "a request is listed twice"
+
+pub Account is Json

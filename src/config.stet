@@ -1,0 +1,53 @@
+// config.json, in which the service describes its libraries and its reading groups.
+import json { Json }
+import system
+import time
+import ./calendar { Calendar, ClosedWeekdays }
+import ./lending { Count, Days, Period, Policy, RenewsFrom }
+import ./titles { Title }
+
+// A library's name is also the name of its files.
+type LibraryName = Text
+  where is_file_name(it), "must be a name without slashes or a dot at the start"
+
+fn is_file_name(name: Str) -> Bool {
+  not name.is_blank() and not name.starts_with(".") and not name.contains("/")
+}
+
+pub data LibraryConfig {
+  name: LibraryName,
+  url: system.Setting,
+  loan_days: Period,
+  renewal_days: Period,
+  max_renewals: Count,
+  renews_from: RenewsFrom = :renewal_day,
+  retry_days: Days = 2,
+  closed_weekdays: ClosedWeekdays = [],
+  closed_dates: List<time.Date> = [],
+  card_expires: time.Date? = none,
+}
+
+pub fn LibraryConfig.policy(self) -> Policy {
+  Policy {
+    calendar: Calendar(@closed_weekdays, @closed_dates),
+    loan_days: @loan_days,
+    renewal_days: @renewal_days,
+    max_renewals: @max_renewals,
+    renews_from: @renews_from,
+    retry_days: @retry_days,
+    card_expires: @card_expires.map(date => Int(date.day_number())),
+  }
+}
+
+fn are_distinct(names: [Text]) -> Bool { Set.of(names).size == names.size }
+
+// Some disks ignore case, and two libraries mustn't share a file.
+type Libraries = List<LibraryConfig>
+  where are_distinct(it.map(library => library.name.lower_ascii())), "two have the same name"
+
+// A copy that counted toward two titles would hide a shortage.
+type Titles = List<Title>
+  where are_distinct(it.flat_map(title => title.editions)), "an edition is listed twice"
+
+pub data Config { libraries: Libraries, titles: Titles }
+pub Config is Json
