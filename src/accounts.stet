@@ -15,3 +15,9 @@ pub data Account { loans: List<Loan>, requests: List<Request> }
     Set.of(requests.map(request => request.id)).size == requests.size, "a request is listed twice"
 
 pub Account is Json
+
+// Something that a library can be asked to do to the account.
+pub type Change = renew(loan: Text) | request(edition: Text) | cancel(request: Text)
+
+// After `unanswered`, the change may have been made, or may still be.
+pub type Answer = done | refused | unanswered
