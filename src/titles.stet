@@ -110,10 +110,10 @@ pub fn Title.first_day_short(self, kept: [Day], today: Day) -> Day? {
 // The day on which the last group finishes.
 pub fn Title.last_day(self) -> Day? { @groups.map(group => group.last_day()).max() }
 
-// The last day from `first` to `last` on which the groups need more than `others` copies.
-pub fn Title.last_day_needing_more(self, others: Size, first: Day, last: Day) -> Day? {
+// The last day from `first` to `last` on which copies are lacking.
+pub fn Title.last_day_short(self, kept: [Day], first: Day, last: Day) -> Day? {
   @groups
     .map(group => min(group.last_day(), last))
-    .filter(day => day >= first and @demand(day) > others)
+    .filter(day => day >= first and @lack(kept, day) > 0)
     .max()
 }

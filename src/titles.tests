@@ -31,9 +31,8 @@ test "the answers are those of looking at every day" (
   kept: List<DayOfMarch>,
   first: DayOfMarch,
   last: DayOfMarch,
-  others: Few,
 ) {
-  var worst = 0, first_short: Day? = none, last_needed: Day? = none
+  var worst = 0, first_short: Day? = none, last_short: Day? = none
   for day in first..=12 {
     var needed = 0
     for (copies, a, b) in spans {
@@ -43,12 +42,12 @@ test "the answers are those of looking at every day" (
     missing = needed - kept.count(last_day => last_day >= day)
     if missing > 0 and first_short is none { first_short = march(day) }
     if day <= last { worst = max(worst, missing) }
-    if day <= last and needed > others { last_needed = march(day) }
+    if day <= last and missing > 0 { last_short = march(day) }
   }
 
   title = read_by(spans.map(((copies, a, b)) => group(copies, min(a, b), max(a, b))))
   last_days = kept.map(day => march(day))
   expect title.shortage(last_days, march(first), march(last)) == worst
   expect title.first_day_short(last_days, march(first)) == first_short
-  expect title.last_day_needing_more(others, march(first), march(last)) == last_needed
+  expect title.last_day_short(last_days, march(first), march(last)) == last_short
 }

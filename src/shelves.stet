@@ -1,0 +1,96 @@
+// Gathers each title's copies from all the libraries, and decides which of them the groups rely on.
+import ./calendar { Day }
+import ./lending { Loan }
+import ./libraries { Library }
+import ./titles { Title }
+
+// A copy whose last day is today can be counted on only until its renewal has been tried.
+pub type Stage = before_renewing | after_renewing
+
+pub data BorrowedCopy {
+  library: Size,  // Its library's position in the list.
+  loan: Loan,
+  return_by: Day,
+  best_until: Day,  // Its last day if every renewal that's tried succeeds.
+  kept_until: Day,  // The last day on which it can be counted on.
+  // The last day on which the groups would be short without it, or none if it's spare.
+  needed_until: Day? = none,
+}
+
+pub fn BorrowedCopy.is_needed_longer(self) -> Bool {
+  @needed_until is some(day) and day > @return_by
+}
+
+pub data Shelf { title: Title, copies: List<BorrowedCopy> = [] }
+
+pub fn Shelf.last_days(self) -> List<Day> { @copies.map(held => held.kept_until) }
+
+// Returns a shelf for each title. Loans of other books are left out.
+pub fn gather(titles: [Title], libraries: [Library], today: Day, stage: Stage) -> List<Shelf> {
+  var shelves = titles.map(title => Shelf { title }), shelf_of = Map<Text, Size>()
+  for at, title in titles {
+    for edition in title.editions { shelf_of[edition] = at }
+  }
+
+  for position, library in libraries {
+    // Copies that we can't see today are no reason to let others lapse.
+    if stage is :before_renewing and not library.is_current { continue }
+    for loan in library.memory.loans() {
+      edit shelf = shelves[shelf_of.get(loan.edition) else continue]
+      horizon = shelf.title.last_day() else today
+      shelf.copies.push(project(library, position, loan, today, horizon, stage))
+    }
+  }
+
+  for edit shelf in shelves { shelf.mark_needed(today) }
+  shelves
+}
+
+fn project(
+  library: Library,
+  position: Size,
+  loan: Loan,
+  today: Day,
+  horizon: Day,
+  stage: Stage,
+) -> BorrowedCopy {
+  return_by = library.policy.return_by(loan.due_day())
+  unrenewed = min(return_by, horizon)
+  best_until = if library.is_worth_asking(loan) {
+    library.policy.keep_until(loan.due_day(), loan.renewals_used, today, horizon)
+  } else {
+    unrenewed
+  }
+
+  is_out_of_time = match stage {
+    :before_renewing => return_by < today
+    :after_renewing => return_by <= today
+  }
+
+  is_doubtful = is_out_of_time or library.memory.setback(loan) is not none
+  kept_until = if is_doubtful { unrenewed } else { best_until }
+  BorrowedCopy { library: position, loan, return_by, best_until, kept_until }
+}
+
+// The groups rely first on the copies that last longest, and then on those that need renewing
+// least.
+fn Shelf.mark_needed(edit self, today: Day) {
+  @copies.sort_by(held => (-held.kept_until, -held.return_by, held.library, held.loan.id[..]))
+  var better = List<Day>()
+  for edit held in @copies {
+    held.needed_until = @title.last_day_short(better, today, held.best_until)
+    better.push(held.kept_until)
+  }
+}
+
+// For each library, the ids of the loans that a group needs beyond their due dates.
+pub fn needed_longer(titles: [Title], libraries: [Library], today: Day) -> List<Set<Text>> {
+  var ids = libraries.map(_ => Set<Text>())
+  for shelf in gather(titles, libraries, today, :before_renewing) {
+    for held in shelf.copies {
+      if held.is_needed_longer() { ids[held.library].add(held.loan.id) }
+    }
+  }
+
+  ids
+}
