@@ -1,5 +1,6 @@
 // config.json, in which the service describes its libraries and its reading groups.
 import json { Json }
+import settings
 import system
 import time
 import ./calendar { Calendar, ClosedWeekdays }
@@ -14,6 +15,8 @@ fn is_file_name(name: Str) -> Bool {
   not name.is_blank() and not name.starts_with(".") and not name.contains("/")
 }
 
+type SettleSeconds = Int where 1 <= it <= 86_400
+
 pub data LibraryConfig {
   name: LibraryName,
   url: system.Setting,
@@ -25,6 +28,11 @@ pub data LibraryConfig {
   closed_weekdays: ClosedWeekdays = [],
   closed_dates: List<time.Date> = [],
   card_expires: time.Date? = none,
+  settle_seconds: SettleSeconds = 120,  // The longest that the library may take to act on a call.
+} where settings.parse_url(url) is not none, "url must be an http or https address"
+
+pub fn LibraryConfig.address(self) -> Url {
+  settings.parse_url(@url) else panic("it was checked as it was read")
 }
 
 pub fn LibraryConfig.policy(self) -> Policy {

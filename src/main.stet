@@ -4,9 +4,10 @@
 import cli
 import io
 import settings
-import tasks
-import ./api { Api }
-import ./config { Config, LibraryConfig }
+import system
+import zone
+import ./config { Config }
+import ./rounds
 
 // Keeps library books renewed, and lists what to collect and return.
 data Options {
@@ -21,24 +22,20 @@ fn load_config() -> Config {
   })
 }
 
-fn show_loans(folder: Path, library: LibraryConfig) -> Bool {
-  url = settings.parse_url(library.url) else {
-    Log.line("{library.name}: its url isn't an http or https address")
-    return false
+fn run(folder: Path) -> u8 {
+  config = load_config()
+  local = zone.local(system.time_zone())
+  io.make_folders("{folder}/state")
+
+  // Two runs at once would each send the same renewals.
+  _lock = io.lock("{folder}/state/", 0s) catch io.Error { reason: :busy, .. } {
+    return io.report(3, "renewer: another run is using {folder.display()}")
   }
 
-  account = Api(url, "{folder}/tokens/{library.name}").account() catch e {
-    Log.line("{library.name}: can't read the account: {e}")
-    return false
-  }
-
-  for loan in account.loans { Console.print("{loan.id} is due on {loan.due}") }
-  true
+  if rounds.run(folder, config, local) { 0 } else { 1 }
 }
 
 fn main() -> u8 {
   options = cli.read<Options>("renewer") catch e { return cli.report(e) }
-  config = load_config() catch e { return io.report(2, "renewer: {e}") }
-  were_read = tasks.map(config.libraries, library => show_loans(options.folder.path(), library))
-  if were_read.has(false) { 1 } else { 0 }
+  run(options.folder.path()) catch e { io.report(2, "renewer: {e}") }
 }

@@ -1,6 +1,8 @@
 // These tests run the real main on a simulated machine, against the libraries in world.tests.
+import tasks
 import server/scenarios {
-  CommandResult, Behavior, Peers, run_command, set_peer, set_peer_behavior, write_file,
+  checkpoint, move_clock, read_file, start_command, wait, CommandResult, Behavior, Peers,
+  run_command, set_peer, set_peer_behavior, write_file,
 }
 import ./world { FakeLoan, World, config_json }
 
@@ -18,18 +20,118 @@ fn with_group(copies: Int, finishes: Int, story: fn()) {
   scenarios.run(main, autostart: false, files: files, story)
 }
 
-test "a library that's down doesn't hide the other's loans" {
-  with_group(1, 20, () => {
-    Peers.lend(FakeLoan { library: "town", id: "t1", due: 3 })
+fn town_loan(id: Str, due: Int, used: Int = 0) -> FakeLoan {
+  FakeLoan { library: "town", id, due, used }
+}
+
+fn run_daily(days: Int) {
+  for _ in 0..days {
+    expect run_command("books").exit_code == 0
+    move_clock(24h)
+  }
+}
+
+test "a book is renewed late, around closed days, and only while its group needs it" {
+  with_group(1, 25, () => {
+    Peers.lend(town_loan("t1", due: 8))
+    run_daily(33)
+    expect Peers.renewals == [("t1", 4), ("t1", 16)]
+  })
+}
+
+test "a library that's down doesn't stop another's renewals" {
+  with_group(1, 12, () => {
+    Peers.lend(town_loan("t1", due: 3))
     set_peer("city", :down)
+    expect run_command("books").exit_code == 1
+    expect Peers.renewals == [("t1", 1)]
+  })
+}
+
+test "libraries are worked on at the same time" {
+  with_group(2, 12, () => {
+    Peers.lend(town_loan("t1", due: 3))
+    Peers.lend(FakeLoan { library: "city", id: "c1", due: 3 })
+    for name in ["town", "city"] { set_peer(name, :slow(10s)) }
+    expect start_command("books").wait_for_exit(35s) == 0
+    expect Peers.renewals.size == 2
+  })
+}
+
+test "a renewal that's made after its call has failed isn't sent again" {
+  with_group(1, 12, () => {
+    Peers.lend(town_loan("t1", due: 3))
+    set_peer_behavior("town", Behavior { path: "/renewals", response: :late(100s) })
+    since = checkpoint()
+    expect run_command("books").exit_code == 0
+    expect since.outgoing_calls("POST /renewals").size == 1 and Peers.renewals.size == 1
+  })
+}
+
+test "a renewal that's on its way when the program is killed isn't sent again" {
+  with_group(1, 12, () => {
+    Peers.lend(town_loan("t1", due: 3))
+    set_peer_behavior("town", Behavior { path: "/renewals", response: :late(100s) })
+    since = checkpoint()
+    first = start_command("books")
+    wait(5s)
+    first.signal(:kill)
+    expect run_command("books").exit_code == 0
+    expect since.outgoing_calls("POST /renewals").size == 1 and Peers.renewals.size == 1
+  })
+}
+
+test "a renewal that keeps getting lost is checked before each of its three tries" {
+  with_group(1, 12, () => {
+    Peers.lend(town_loan("t1", due: 3))
+    set_peer_behavior("town", Behavior { path: "/renewals", response: :status(503) })
+    since = checkpoint()
+    expect run_command("books").exit_code == 1
+    calls = since.outgoing_calls("").filter(call => call.peer == "town")
+    expect calls.map(call => call.text.starts_with("POST"))
+      == [false, true, false, true, false, true, false]
+
+    set_peer("town", :ok)
+    move_clock(24h)
+    run_daily(1)
+    expect Peers.renewals == [("t1", 2)]
+  })
+}
+
+test "whatever fails, each book is renewed once" {
+  with_group(2, 12, () => {
+    Peers.lend(town_loan("t1", due: 3))
+    Peers.lend(FakeLoan { library: "city", id: "c1", due: 2 })
+    _ = simulate(() => run_command("books"))
+    run_daily(1)
+    expect Peers.renewals.sorted() == [("c1", 1), ("t1", 1)]
+  })
+}
+
+test "two runs at once renew a book once" {
+  with_group(1, 12, () => {
+    Peers.lend(town_loan("t1", due: 3))
+    set_peer("town", :slow(2s))
+    runs = simulate(only: [], () => tasks.map_index(2, _ => run_command("books")))
+    expect runs.map(run => run.exit_code).sorted() == [0, 3]
+    expect Peers.renewals.size == 1
+  })
+}
+
+test "a damaged state file is left as it is, and nothing is sent to its library" {
+  with_group(1, 12, () => {
+    run_daily(1)
+    Peers.lend(town_loan("t1", due: 3))
+    write_file("books/state/town.json", "[")
     run = run_command("books")
-    expect run.exit_code == 1 and run.stdout == "t1 is due on 2027-03-03\n"
+    expect run.exit_code == 1 and run.stderr.contains("is damaged")
+    expect read_file("books/state/town.json") == "[" and Peers.renewals.is_empty()
   })
 }
 
 test "an account that lists a loan twice isn't believed" {
   with_group(1, 20, () => {
-    for _ in 0..2 { Peers.lend(FakeLoan { library: "town", id: "t1", due: 3 }) }
+    for _ in 0..2 { Peers.lend(town_loan("t1", due: 3)) }
     run = run_command("books")
     expect run.exit_code == 1 and run.stderr.contains("a loan is listed twice")
   })
@@ -38,6 +140,7 @@ test "an account that lists a loan twice isn't believed" {
 table Mistake  | right: Str        | wrong: Str    | message: Str {
   same_name    | `"city"`          | `"Town"`      | "two have the same name"
   path         | `"city"`          | `"../city"`   | "without slashes"
+  not_a_url    | "http"            | "ftp"         | "must be an http or https address"
   same_edition | `"second"`        | `"first"`     | "an edition is listed twice"
   backward     | "2027-02-01"      | "2028-02-01"  | "can't finish before it starts"
   misspelled   | "closed_weekdays" | "closed_days" | "closed_days"
