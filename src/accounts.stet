@@ -19,5 +19,8 @@ pub Account is Json
 // Something that a library can be asked to do to the account.
 pub type Change = renew(loan: Text) | request(edition: Text) | cancel(request: Text)
 
+// A change, and the position of the library that it's for.
+pub data Order { library: Size, change: Change }
+
 // After `unanswered`, the change may have been made, or may still be.
 pub type Answer = done | refused | unanswered

@@ -1,7 +1,7 @@
 // What is remembered about one library from run to run.
 import json { Json }
 import time
-import ./accounts { Account, Change }
+import ./accounts { Account, Change, Request }
 import ./lending { Loan }
 
 pub type Cause =
@@ -26,6 +26,11 @@ pub fn Memory.new() -> Memory { Memory {} }
 pub fn Memory.loans(self) -> [Loan] {
   account = @account else return []
   account.loans
+}
+
+pub fn Memory.requests(self) -> [Request] {
+  account = @account else return []
+  account.requests
 }
 
 pub fn Memory.setback(self, loan: Loan) -> Cause? {

@@ -1,4 +1,5 @@
 // Gathers each title's copies from all the libraries, and decides which of them the groups rely on.
+import ./accounts { Request }
 import ./calendar { Day }
 import ./lending { Loan }
 import ./libraries { Library }
@@ -21,11 +22,25 @@ pub fn BorrowedCopy.is_needed_longer(self) -> Bool {
   @needed_until is some(day) and day > @return_by
 }
 
-pub data Shelf { title: Title, copies: List<BorrowedCopy> = [] }
+pub data OpenRequest { library: Size, request: Request }
+
+pub data Shelf {
+  title: Title,
+  copies: List<BorrowedCopy> = [],
+  requests: List<OpenRequest> = [],
+  unchecked_requests: Size = 0,  // These were sent, and may be open for all we know.
+}
+
+pub fn Shelf.open_requests(self) -> Int { @requests.size + @unchecked_requests }
 
 pub fn Shelf.last_days(self) -> List<Day> { @copies.map(held => held.kept_until) }
 
-// Returns a shelf for each title. Loans of other books are left out.
+// The title's projected shortage: the most copies that it lacks on any day from today on.
+pub fn Shelf.shortage(self, today: Day) -> Size {
+  @title.shortage(@last_days(), today, @title.last_day() else today)
+}
+
+// Returns a shelf for each title. Other books are left out.
 pub fn gather(titles: [Title], libraries: [Library], today: Day, stage: Stage) -> List<Shelf> {
   var shelves = titles.map(title => Shelf { title }), shelf_of = Map<Text, Size>()
   for at, title in titles {
@@ -39,6 +54,17 @@ pub fn gather(titles: [Title], libraries: [Library], today: Day, stage: Stage) -
       edit shelf = shelves[shelf_of.get(loan.edition) else continue]
       horizon = shelf.title.last_day() else today
       shelf.copies.push(project(library, position, loan, today, horizon, stage))
+    }
+
+    for request in library.memory.requests() {
+      edit shelf = shelves[shelf_of.get(request.edition) else continue]
+      shelf.requests.push(OpenRequest { library: position, request })
+    }
+
+    for change in library.memory.unchecked {
+      if change is :request(edition) and shelf_of.get(edition) is some(at) {
+        shelves[at].unchecked_requests += 1
+      }
     }
   }
 

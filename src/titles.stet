@@ -110,6 +110,11 @@ pub fn Title.first_day_short(self, kept: [Day], today: Day) -> Day? {
 // The day on which the last group finishes.
 pub fn Title.last_day(self) -> Day? { @groups.map(group => group.last_day()).max() }
 
+// The same, among the groups that have started by this day.
+pub fn Title.last_day_of_groups_started_by(self, day: Day) -> Day? {
+  @groups.filter(group => group.first_day() <= day).map(group => group.last_day()).max()
+}
+
 // The last day from `first` to `last` on which copies are lacking.
 pub fn Title.last_day_short(self, kept: [Day], first: Day, last: Day) -> Day? {
   @groups
