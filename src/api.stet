@@ -1,5 +1,6 @@
 // The calls to one library's server. README.md describes the API.
-import json
+import error
+import json { Json }
 import web
 import client/credential_file
 import ./accounts { Account, Answer, Change }
@@ -21,6 +22,19 @@ fn Api.reader(self) -> web.Client {
 }
 
 pub fn Api.account(self) -> Account { @reader().get_json<Account>("/account") }
+
+data Stock is Json { available: Size }
+
+// How many copies of an edition are on the shelf, and not yet promised to anyone.
+pub fn Api.available(self, edition: Str) -> Size {
+  stock = @reader().get_json<Stock>(
+    "/stock?edition={edition}"
+  ) catch error.Error { cause: :missing, .. } {
+    return 0
+  }
+
+  stock.available
+}
 
 fn Api.post(self, path: Url, field: Str, value: Str) -> web.SendResult {
   body = json.object().put(field, value).finish()

@@ -57,5 +57,10 @@ type Libraries = List<LibraryConfig>
 type Titles = List<Title>
   where are_distinct(it.flat_map(title => title.editions)), "an edition is listed twice"
 
-pub data Config { libraries: Libraries, titles: Titles }
+pub data Config {
+  libraries: Libraries,
+  titles: Titles,
+  lead_days: Days = 14,  // How long a requested copy may take to reach its group.
+}
+
 pub Config is Json

@@ -65,6 +65,18 @@ pub fn Desk.carry_out(edit self, changes: [Change]) -> List<Answer> {
   answers
 }
 
+// How many copies of each edition can be requested, or none where the library didn't say.
+pub fn Desk.available(self, editions: [Text]) -> List<Size?> {
+  tasks.map(editions, max_tasks: max_calls_at_once, edition => {
+    count = @api.available(edition) catch e {
+      Log.line("{@library.name}: can't look up {edition}: {e}")
+      return none
+    }
+
+    some(count)
+  })
+}
+
 fn send_all(server: Api, changes: [Change]) -> List<Answer> {
   tasks.map(changes, max_tasks: max_calls_at_once, change => server.send(change))
 }

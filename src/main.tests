@@ -11,6 +11,7 @@ with Peers = World {}
 
 // Runs a story in which a group needs this many copies until this day of March.
 fn with_group(copies: Int, finishes: Int, story: fn()) {
+  Peers.set_group(copies, finishes)
   config = config_json(copies, finishes)
   files: [(Str, [u8])] = [
     ("books/config.json", config),
@@ -115,6 +116,69 @@ test "two runs at once renew a book once" {
     runs = simulate(only: [], () => tasks.map_index(2, _ => run_command("books")))
     expect runs.map(run => run.exit_code).sorted() == [0, 3]
     expect Peers.renewals.size == 1
+  })
+}
+
+fn open_requests() -> List<Text> {
+  Peers.requests.map(request => "{request.edition} at {request.library}").sorted()
+}
+
+test "replacements are requested from the sources that have copies, and only once" {
+  with_group(3, 20, () => {
+    for id in ["t1", "t2", "t3"] { Peers.lend(town_loan(id, due: 10, used: 2)) }
+    Peers.shelve("town", "first", 5)
+    Peers.shelve("city", "first", 1)
+    Peers.shelve("city", "second", 5)
+    run_daily(3)
+    expect open_requests() == ["first at city", "second at city", "second at city"]
+    expect Peers.requests_made == 3
+  })
+}
+
+test "a refused renewal brings a request, which is canceled if the renewal works later" {
+  with_group(1, 12, () => {
+    Peers.lend(FakeLoan { ..town_loan("t1", due: 3), is_refused: true })
+    Peers.shelve("city", "first", 1)
+    run_daily(1)
+    expect open_requests() == ["first at city"]
+
+    Peers.allow_renewals()
+    run_daily(1)
+    expect Peers.renewals == [("t1", 2)] and open_requests().is_empty()
+  })
+}
+
+test "if a library won't take a request, the next source is asked" {
+  with_group(1, 20, () => {
+    for name in ["town", "city"] { Peers.shelve(name, "first", 1) }
+    (path, status, exit_code) =
+      each(("/requests", 409, 0), ("/requests", 500, 1), ("/stock", 500, 1))
+    set_peer_behavior("town", Behavior { path, response: :status(status) })
+    expect run_command("books").exit_code == exit_code
+    expect open_requests() == ["first at city"]
+  })
+}
+
+test "an unanswered request isn't made elsewhere while its library is down" {
+  with_group(1, 20, () => {
+    for name in ["town", "city"] { Peers.shelve(name, "first", 1) }
+    set_peer_behavior("town", Behavior { path: "/requests", response: :late(10s) })
+    first = start_command("books")
+    wait(1m)
+    set_peer("town", :down)
+    expect first.wait_for_exit(10m) == 1 and run_command("books").exit_code == 1
+    expect open_requests() == ["first at town"]
+  })
+}
+
+test "whatever fails, as many copies are requested as are lacking" {
+  with_group(3, 20, () => {
+    Peers.lend(town_loan("t1", due: 3))
+    Peers.shelve("town", "second", 1)
+    Peers.shelve("city", "second", 5)
+    _ = simulate(() => run_command("books"))
+    run_daily(1)
+    expect Peers.requests.size == 2 and Peers.requests_made == 2
   })
 }
 

@@ -1,80 +1,100 @@
 // One check of all the accounts. The libraries are worked on at the same time, a step at a time.
 import tasks
 import zone { Zone }
-import ./accounts { Change }
+import ./accounts { Order }
 import ./api { Api }
 import ./calendar { Day }
-import ./config { Config }
+import ./config { Config, LibraryConfig }
 import ./desks { Desk }
 import ./libraries { Library }
 import ./memory { Memory }
-import ./shelves
+import ./replacements { Offer }
+import ./shelves { Shelf }
+import ./visits { Visit }
 
-// How often a change that gets no answer is sent in one round.
-const max_tries = 3
+type Round { config: read Config, visits: List<Visit> }
 
-type Progress = unanswered(times: Int) | answered
-
-// A round's dealings with one library.
-type Visit { desk: Desk, tried: Map<Change, Progress> = Map() }
-
-fn Visit.may_try(self, change: Change) -> Bool {
-  match @tried.get(change) {
-    none => true
-    some(:unanswered(times)) => times < max_tries
-    some(:answered) => false
-  }
-}
-
-fn Visit.carry_out(edit self, changes: [Change]) {
-  if changes.is_empty() { return }
-  answers = @desk.carry_out(changes) catch e {
-    return Log.line("{@desk.library.name}: stopping here for this round: {e}")
-  }
-
-  tried_before = copy @tried
-  for at, change in changes {
-    times = if tried_before.get(change) is some(:unanswered(earlier)) { earlier } else { 0 }
-    @tried[change] = if answers[at] is :unanswered { :unanswered(times + 1) } else { :answered }
-  }
-}
-
-fn Visit.went_well(self) -> Bool {
-  @desk.library.is_current
-    and @tried.all((change, progress) => progress is :answered or @may_try(change))
-}
-
-fn open_all(folder: Path, config: Config) -> List<Visit> {
-  tasks.map(config.libraries, given => {
-    library = Library { name: given.name, policy: given.policy(), memory: Memory() }
-    api = Api { url: given.address(), token_file: "{folder}/tokens/{given.name}" }
-    var desk = Desk(library, api, "{folder}/state/{given.name}.json", 1s * given.settle_seconds)
-    desk.open() catch e { Log.line("{given.name}: can't check the account: {e}") }
-    Visit { desk }
-  })
+fn desk_for(folder: Path, given: LibraryConfig) -> Desk {
+  library = Library { name: given.name, policy: given.policy(), memory: Memory() }
+  api = Api { url: given.address(), token_file: "{folder}/tokens/{given.name}" }
+  Desk(library, api, "{folder}/state/{given.name}.json", 1s * given.settle_seconds)
 }
 
 fn today_in(local: Zone) -> Day { local.to_local(Clock.now()).date.day_number() }
 
-// Returns the next changes to send to each library.
-fn next_step(config: Config, visits: [Visit], today: Day) -> List<List<Change>> {
-  libraries = visits.map(visit => visit.desk.library)
-  needed = shelves.needed_longer(config.titles, libraries, today)
-  List.filled_by(visits.size, at => {
-    libraries[at].renewals(needed[at], today).filter(change => visits[at].may_try(change))
+fn Round.libraries(self) -> List<Library> { @visits.map(visit => visit.desk.library) }
+
+fn Round.renewals(self, libraries: [Library], today: Day) -> List<Order> {
+  var orders = List<Order>()
+  for at, ids in shelves.needed_longer(@config.titles, libraries, today) {
+    for change in libraries[at].renewals(ids, today) {
+      if @visits[at].may_try(change) { orders.push(Order { library: at, change }) }
+    }
+  }
+
+  orders
+}
+
+fn Round.cancellations(self, shelf: Shelf, today: Day) -> List<Order> {
+  cancelable =
+    shelf.requests.filter(open => @visits[open.library].may_try(:cancel(open.request.id)))
+  replacements.cancellations(shelf, cancelable, today)
+}
+
+fn Round.requests(
+  edit self,
+  all_shelves: [Shelf],
+  libraries: [Library],
+  today: Day,
+) -> List<Order> {
+  sources = all_shelves.map(shelf => {
+    replacements.sources(shelf, libraries, today, @config.lead_days)
+      .filter(source => @visits[source.library].may_try(:request(source.edition)))
   })
+
+  var editions = @visits.map(_ => List<Text>())
+  for of_title in sources {
+    for source in of_title { editions[source.library].push(source.edition) }
+  }
+
+  tasks.each(edit @visits, (at, visit) => visit.look_up(editions[at]))
+
+  var orders = List<Order>()
+  for at, shelf in all_shelves {
+    offers = sources[at].map(source => {
+      Offer { source, available: @visits[source.library].stock_of(source.edition) }
+    })
+
+    orders.append(replacements.requests(shelf, offers, today))
+  }
+
+  orders
+}
+
+// Renewals come first, since their outcomes decide the shortages.
+fn Round.next_step(edit self, today: Day) -> List<Order> {
+  libraries = @libraries()
+  renewals = @renewals(libraries, today)
+  if not renewals.is_empty() { return renewals }
+
+  all_shelves = shelves.gather(@config.titles, libraries, today, :after_renewing)
+  cancellations = all_shelves.flat_map(shelf => @cancellations(shelf, today))
+  cancellations + @requests(all_shelves, libraries, today)
 }
 
 // Returns false if a library didn't answer, so that there's work left to try again.
 pub fn run(folder: Path, config: Config, local: Zone) -> Bool {
-  var visits = open_all(folder, config)
+  visits = tasks.map(config.libraries, given => Visit.begin(desk_for(folder, given)))
+  var round = Round { config, visits }
 
-  // Each step is planned afresh from the accounts. This ends because each change has few tries.
+  // Each step is planned afresh, once every library has finished the one before.
   loop {
-    step = next_step(config, visits, today_in(local))
-    if step.all(changes => changes.is_empty()) { break }
-    tasks.each(edit visits, (at, visit) => visit.carry_out(step[at]))
+    orders = round.next_step(today_in(local))
+    if orders.is_empty() { break }
+    tasks.each(edit round.visits, (at, visit) => {
+      visit.carry_out(orders.filter(order => order.library == at).map(order => order.change))
+    })
   }
 
-  visits.all(visit => visit.went_well())
+  round.visits.all(visit => visit.went_well())
 }

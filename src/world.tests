@@ -14,7 +14,14 @@ pub data FakeLoan {
   is_refused: Bool = false,
 }
 
+pub data FakeRequest { library: Text, id: Text, edition: Text, day: Int }
+
 pub shared type World {
+  pub requests: List<FakeRequest> = [],
+  pub requests_made: Int = 0,
+  pub stock: Map<(Text, Text), Int> = Map(),  // By library and edition.
+  pub copies_needed: Int = 0,
+  pub finishes: Int = 0,
   pub loans: List<FakeLoan> = [],
   pub renewals: List<(Text, Int)> = [],  // Each renewal that was made, and its day.
 }
@@ -42,7 +49,59 @@ fn World.renew(edit self, library: Str, id: Str, today: Int) -> FakeResponse {
 
 pub fn World.lend(edit self, take loan: FakeLoan) { @loans.push(loan) }
 
-fn World.account(self, library: Str) -> FakeResponse {
+pub fn World.shelve(edit self, library: Str, edition: Str, copies: Int) {
+  @stock[(Text(library), Text(edition))] = copies
+}
+
+pub fn World.allow_renewals(edit self) {
+  for edit loan in @loans { loan.is_refused = false }
+}
+
+pub fn World.set_group(edit self, copies: Int, finishes: Int) {
+  @copies_needed = copies
+  @finishes = finishes
+}
+
+// Renews a copy in thought, each time on the third open day from the end, until it can't be.
+fn can_be_kept(loan: FakeLoan, finishes: Int, today: Int) -> Bool {
+  var due = loan.due
+  if loan.is_refused or due <= today { return due >= finishes }
+  for _ in loan.used..2 {
+    var open_days = List<Int>()
+    for day in today..=due {
+      if is_open(loan.library, day) { open_days.push(day) }
+    }
+
+    due = due_after_two_weeks(loan.library, open_days.last_items(3)[0])
+  }
+
+  due >= finishes
+}
+
+pub fn World.shortage(self, today: Int) -> Int {
+  if today > @finishes { return 0 }
+  max(@copies_needed - @loans.count(loan => can_be_kept(loan, @finishes, today)), 0)
+}
+
+fn World.request(edit self, library: Str, edition: Str, today: Int) -> FakeResponse {
+  expect @requests.size < @shortage(today)
+  edit left = @stock.get_or_insert((Text(library), Text(edition)), 0)
+  if left == 0 { return FakeResponse { status: 409 } }
+  left -= 1
+  @requests_made += 1
+  @requests.push(FakeRequest { library, id: "r{@requests_made}", edition, day: today })
+  FakeResponse { status: 201 }
+}
+
+fn World.cancel(edit self, id: Str) -> FakeResponse {
+  at = @requests.find_where(request => request.id == id) else return FakeResponse { status: 409 }
+  request = @requests.remove(at)
+  @stock.get_or_insert((request.library, request.edition), 0) += 1
+  FakeResponse {}
+}
+
+// A requested copy is ready after two days, and then waits for a week.
+fn World.account(self, library: Str, today: Int) -> FakeResponse {
   loans = @loans.filter(loan => loan.library == library).map(loan => {
     json.object()
       .put("id", loan.id)
@@ -52,7 +111,15 @@ fn World.account(self, library: Str) -> FakeResponse {
       .finish()
   })
 
-  FakeResponse { body: "\{\"loans\": [{loans.join(",")}], \"requests\": []\}" }
+  requests = @requests.filter(request => request.library == library).map(request => {
+    fields = json.object().put("id", request.id).put("edition", request.edition)
+    if today < request.day + 2 { return fields.finish() }
+    fields.put("collect_by", march_date(request.day + 9)).finish()
+  })
+
+  FakeResponse {
+    body: json.object().raw_list("loans", loans).raw_list("requests", requests).finish(),
+  }
 }
 
 pub World is Peers {
@@ -60,7 +127,14 @@ pub World is Peers {
     expect request.header("authorization") == "Bearer {request.peer}-token"
     today = time.days_between(march_date(0), time.date(request.at))
     match request.route {
-      ["GET", "account"] => @account(request.peer)
+      ["GET", "account"] => @account(request.peer, today)
+      ["GET", "stock"] => {
+        edition = request.query.get("edition") else return FakeResponse { status: 400 }
+        count = @stock.get((request.peer, edition)) else return FakeResponse { status: 404 }
+        FakeResponse { body: json.object().put("available", count).finish() }
+      }
+      ["POST", "requests"] => @request(request.peer, request.text_at("edition"), today)
+      ["POST", "cancellations"] => @cancel(request.text_at("request"))
       ["POST", "renewals"] => @renew(request.peer, request.text_at("loan"), today)
       else => FakeResponse { status: 404 }
     }

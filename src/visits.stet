@@ -1,0 +1,66 @@
+// One round's dealings with one library. It counts the tries, so that every round comes to an end.
+import ./accounts { Change }
+import ./desks { Desk }
+
+// How often a change that gets no answer is sent in one round.
+const max_tries = 3
+
+type Progress = unanswered(times: Int) | answered | given_up
+
+pub type Visit {
+  pub readonly desk: Desk,
+  tried: Map<Change, Progress> = Map(),
+  stock: Map<Text, Size> = Map(),  // The editions that have been looked up.
+}
+
+pub fn Visit.begin(take desk: Desk) -> Visit {
+  desk.open() catch e {
+    Log.line("{desk.library.name}: can't check the account: {e}")
+  }
+
+  Visit { desk }
+}
+
+pub fn Visit.may_try(self, change: Change) -> Bool {
+  @desk.library.is_current and @tried.get(change) is none | some(:unanswered(_))
+}
+
+pub fn Visit.look_up(edit self, editions: [Text]) {
+  for at, count in @desk.available(editions) {
+    @stock[editions[at]] = count else 0
+    if count is none { @tried[:request(editions[at])] = :given_up }
+  }
+}
+
+pub fn Visit.stock_of(self, edition: Str) -> Size {
+  @stock.get(edition) else panic("the edition was looked up")
+}
+
+pub fn Visit.carry_out(edit self, changes: [Change]) {
+  if changes.is_empty() { return }
+  answers = @desk.carry_out(changes) catch e {
+    return Log.line("{@desk.library.name}: stopping here for this round: {e}")
+  }
+
+  // Requests for several copies of an edition are one change, and count as one try.
+  var lacks_answer = Map<Change, Bool>()
+  for at, change in changes {
+    edit lacks = lacks_answer.get_or_insert(change, false)
+    lacks = lacks or answers[at] is :unanswered
+  }
+
+  for change, lacks in lacks_answer {
+    times = if @tried.get(change) is some(:unanswered(earlier)) { earlier + 1 } else { 1 }
+    @tried[change] = if not lacks {
+      :answered
+    } else if times < max_tries {
+      :unanswered(times)
+    } else {
+      :given_up
+    }
+  }
+}
+
+pub fn Visit.went_well(self) -> Bool {
+  @desk.library.is_current and not @tried.any((_, progress) => progress is :given_up)
+}
