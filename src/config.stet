@@ -60,7 +60,8 @@ type Titles = List<Title>
 pub data Config {
   libraries: Libraries,
   titles: Titles,
-  lead_days: Days = 14,  // How long a requested copy may take to reach its group.
+  lead_days: Days = 14,   // How long a requested copy may take to reach its group.
+  notice_days: Days = 7,  // How long before its last day a copy goes on the volunteers' list.
 }
 
 pub Config is Json

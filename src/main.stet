@@ -32,7 +32,9 @@ fn run(folder: Path) -> u8 {
     return io.report(3, "renewer: another run is using {folder.display()}")
   }
 
-  if rounds.run(folder, config, local) { 0 } else { 1 }
+  report = rounds.run(folder, config, local)
+  Console.print(report.list.trim_end())
+  if report.went_well { 0 } else { 1 }
 }
 
 fn main() -> u8 {

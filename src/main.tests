@@ -182,6 +182,43 @@ test "whatever fails, as many copies are requested as are lacking" {
   })
 }
 
+type Due = Int where 8 <= it <= 12
+type Used = Int where 0 <= it <= 2
+type Finish = Int where 1 <= it <= 70
+
+test "a group that's served by the list always has its books, and none is ever overdue" (
+  set: [(Bool, Due, Used); 3],
+  finishes: Finish,
+) {
+  set_time_limit(120s)
+  with_group(3, finishes, () => {
+    for at, (is_town, due, used) in set {
+      Peers.lend(FakeLoan {
+        library: if is_town { "town" } else { "city" },
+        id: "a{at}",
+        due,
+        used,
+      })
+    }
+
+    for name in ["town", "city"] {
+      for edition in ["first", "second"] { Peers.shelve(name, edition, 3) }
+    }
+
+    for today in 1..=finishes + 3 {
+      run = run_command("books")
+      expect run.exit_code == 0
+      expect Peers.requests.size <= Peers.shortage(today)
+      expect today > finishes or Peers.loans.size >= 3
+      Peers.run_errands(run.stdout, today)
+      expect Peers.loans.all(loan => loan.due > today)
+      move_clock(24h)
+    }
+
+    expect Peers.loans.is_empty() and Peers.requests.is_empty()
+  })
+}
+
 test "a damaged state file is left as it is, and nothing is sent to its library" {
   with_group(1, 12, () => {
     run_daily(1)

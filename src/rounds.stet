@@ -6,6 +6,7 @@ import ./api { Api }
 import ./calendar { Day }
 import ./config { Config, LibraryConfig }
 import ./desks { Desk }
+import ./errands
 import ./libraries { Library }
 import ./memory { Memory }
 import ./replacements { Offer }
@@ -82,8 +83,12 @@ fn Round.next_step(edit self, today: Day) -> List<Order> {
   cancellations + @requests(all_shelves, libraries, today)
 }
 
-// Returns false if a library didn't answer, so that there's work left to try again.
-pub fn run(folder: Path, config: Config, local: Zone) -> Bool {
+pub data Report {
+  list: Text,       // What the volunteers are to do.
+  went_well: Bool,  // This is false if a library didn't answer, so there's work to try again.
+}
+
+pub fn run(folder: Path, config: Config, local: Zone) -> Report {
   visits = tasks.map(config.libraries, given => Visit.begin(desk_for(folder, given)))
   var round = Round { config, visits }
 
@@ -96,5 +101,8 @@ pub fn run(folder: Path, config: Config, local: Zone) -> Bool {
     })
   }
 
-  round.visits.all(visit => visit.went_well())
+  Report {
+    list: errands.list(config.titles, round.libraries(), today_in(local), config.notice_days),
+    went_well: round.visits.all(visit => visit.went_well()),
+  }
 }

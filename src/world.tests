@@ -57,6 +57,27 @@ pub fn World.allow_renewals(edit self) {
   for edit loan in @loans { loan.is_refused = false }
 }
 
+// Does what the list says, as a volunteer who visits every open library each day. A book that's
+// in use goes back on its last day.
+pub fn World.run_errands(edit self, list: Str, today: Int) {
+  for request in copy @requests {
+    if is_open(request.library, today) and today >= request.day + 2 {
+      expect list.contains("of Holes ({request.edition})")
+      due = due_after_two_weeks(request.library, today)
+      @lend(FakeLoan { library: request.library, id: request.id, edition: request.edition, due })
+      @requests.retain(other => other.id != request.id)
+    }
+  }
+
+  for loan in copy @loans {
+    line = list.lines().first_where(line => line.contains("copy {loan.id},")) else continue
+    if is_open(loan.library, today) and (line.ends_with("no longer needed") or loan.due == today) {
+      @stock.get_or_insert((loan.library, loan.edition), 0) += 1
+      @loans.retain(other => other.id != loan.id)
+    }
+  }
+}
+
 pub fn World.set_group(edit self, copies: Int, finishes: Int) {
   @copies_needed = copies
   @finishes = finishes
