@@ -15,6 +15,12 @@ fn is_file_name(name: Str) -> Bool {
   not name.is_blank() and not name.starts_with(".") and not name.contains("/")
 }
 
+fn is_address(url: system.Setting) -> Bool { settings.parse_url(url) is not none }
+
+fn address_of(url: system.Setting) -> Url {
+  settings.parse_url(url) else panic("it was checked as it was read")
+}
+
 type SettleSeconds = Int where 1 <= it <= 86_400
 
 pub data LibraryConfig {
@@ -29,11 +35,9 @@ pub data LibraryConfig {
   closed_dates: List<time.Date> = [],
   card_expires: time.Date? = none,
   settle_seconds: SettleSeconds = 120,  // The longest that the library may take to act on a call.
-} where settings.parse_url(url) is not none, "url must be an http or https address"
+} where is_address(url), "url must be an http or https address"
 
-pub fn LibraryConfig.address(self) -> Url {
-  settings.parse_url(@url) else panic("it was checked as it was read")
-}
+pub fn LibraryConfig.address(self) -> Url { address_of(@url) }
 
 pub fn LibraryConfig.policy(self) -> Policy {
   Policy {
@@ -62,6 +66,11 @@ pub data Config {
   titles: Titles,
   lead_days: Days = 14,   // How long a requested copy may take to reach its group.
   notice_days: Days = 7,  // How long before its last day a copy goes on the volunteers' list.
+  volunteers_url: system.Setting? = none,
 }
+  where volunteers_url is not some(url) or is_address(url),
+    "volunteers_url must be an http or https address"
+
+pub fn Config.volunteers_address(self) -> Url? { address_of(try @volunteers_url) }
 
 pub Config is Json

@@ -7,6 +7,7 @@ import settings
 import system
 import zone
 import ./config { Config }
+import ./delivery
 import ./rounds
 
 // Keeps library books renewed, and lists what to collect and return.
@@ -33,8 +34,8 @@ fn run(folder: Path) -> u8 {
   }
 
   report = rounds.run(folder, config, local)
-  Console.print(report.list.trim_end())
-  if report.went_well { 0 } else { 1 }
+  was_delivered = delivery.deliver(folder, report.list, config.volunteers_address())
+  if report.went_well and was_delivered { 0 } else { 1 }
 }
 
 fn main() -> u8 {

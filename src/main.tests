@@ -219,6 +219,31 @@ test "a group that's served by the list always has its books, and none is ever o
   })
 }
 
+test "the volunteers get the list once a day, and again if it changes" {
+  with_group(1, 2, () => {
+    Peers.lend(town_loan("t1", due: 3))
+    first = run_command("books").stdout
+    expect run_command("books").stdout == first and read_file("books/state/list.txt") == first
+    expect Peers.lists == [first]
+
+    Peers.lend(town_loan("t2", due: 3))
+    run_daily(2)
+    expect Peers.lists.size == 3
+  })
+}
+
+test "a list that couldn't be sent is still printed, and is sent by the next run" {
+  with_group(1, 2, () => {
+    set_peer("volunteers", :status(500))
+    run = run_command("books")
+    expect run.exit_code == 1 and Peers.lists.is_empty()
+
+    set_peer("volunteers", :ok)
+    run_daily(1)
+    expect Peers.lists == [run.stdout]
+  })
+}
+
 test "a damaged state file is left as it is, and nothing is sent to its library" {
   with_group(1, 12, () => {
     run_daily(1)

@@ -18,6 +18,7 @@ pub data FakeRequest { library: Text, id: Text, edition: Text, day: Int }
 
 pub shared type World {
   pub requests: List<FakeRequest> = [],
+  pub lists: List<Text> = [],  // What the volunteers have received.
   pub requests_made: Int = 0,
   pub stock: Map<(Text, Text), Int> = Map(),  // By library and edition.
   pub copies_needed: Int = 0,
@@ -145,6 +146,12 @@ fn World.account(self, library: Str, today: Int) -> FakeResponse {
 
 pub World is Peers {
   fn respond(edit self, request: PeerRequest) -> FakeResponse {
+    if request.peer == "volunteers" {
+      expect request.route == ["POST", "chat"] and request.header("authorization") is none
+      @lists.push(request.text_at("text"))
+      return FakeResponse {}
+    }
+
     expect request.header("authorization") == "Bearer {request.peer}-token"
     today = time.days_between(march_date(0), time.date(request.at))
     match request.route {
@@ -179,6 +186,7 @@ fn library_json(name: Str) -> Text {
 pub fn config_json(copies: Int, finishes: Int) -> Text {
   """
     \{
+      "volunteers_url": "{peer_address("volunteers")}/chat",
       "libraries": [{library_json("town")}, {library_json("city")}],
       "titles": [\{"title": "Holes", "editions": ["first", "second"], "groups": [
         \{"name": "Otters", "copies": {copies}, "starts": "2027-02-01",
