@@ -5,6 +5,7 @@ import system
 import time
 import ./calendar { Calendar, ClosedWeekdays }
 import ./lending { Count, Days, Period, Policy, RenewsFrom }
+import ./schedule { Hour }
 import ./titles { Title }
 
 // A library's name is also the name of its files.
@@ -66,11 +67,12 @@ pub data Config {
   titles: Titles,
   lead_days: Days = 14,   // How long a requested copy may take to reach its group.
   notice_days: Days = 7,  // How long before its last day a copy goes on the volunteers' list.
+  check_hour: Hour = 6,
   volunteers_url: system.Setting? = none,
 }
   where volunteers_url is not some(url) or is_address(url),
     "volunteers_url must be an http or https address"
 
-pub fn Config.volunteers_address(self) -> Url? { address_of(try @volunteers_url) }
-
 pub Config is Json
+
+pub fn Config.volunteers_address(self) -> Url? { address_of(try @volunteers_url) }

@@ -244,6 +244,34 @@ test "a list that couldn't be sent is still printed, and is sent by the next run
   })
 }
 
+test "a worker checks every day, takes up a new config, and outlasts a broken one" {
+  with_group(1, 2, () => {
+    Peers.lend(town_loan("t1", due: 5))
+    worker = start_command("books --watch")
+    wait(1h)
+    write_file("books/config.json", config_json(1, 12))
+    wait(24h)
+    write_file("books/config.json", "[")
+    wait(48h)
+    expect Peers.renewals == [("t1", 3)] and Peers.lists.size == 4
+    expect worker.exit_code() is none and worker.stderr().contains("keeping the earlier config")
+    expect run_command("books").exit_code == 2
+  })
+}
+
+test "a worker tries again an hour after a library was down, and keeps other runs out" {
+  with_group(1, 12, () => {
+    Peers.lend(town_loan("t1", due: 3))
+    set_peer("town", :down)
+    _ = start_command("books --watch")
+    wait(30m)
+    expect run_command("books").exit_code == 3
+    set_peer("town", :ok)
+    wait(1h)
+    expect Peers.renewals == [("t1", 1)]
+  })
+}
+
 test "a damaged state file is left as it is, and nothing is sent to its library" {
   with_group(1, 12, () => {
     run_daily(1)
