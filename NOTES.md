@@ -1,9 +1,11 @@
 # Notes
 
 ## Open questions about the spec
-- **How do the libraries take calls?** The spec names no system. The program speaks one small JSON API of its own, so a real library needs an adapter.
+- **How do the libraries take calls?** The spec names no system. The program speaks one small JSON API of its own (README.md), so a real library needs an adapter.
 - **What does a closed day stop?** We assume that a closed library renews nothing and takes no returns, and that it moves a due date on to its next open day.
 - **Can two groups read one title?** We allow it. Their needs add up on the days when both are reading, and the title's shortage is that of its worst day.
+- **What if the shortage shrinks after a request is placed?** Rule 4 can't hold at every instant, since a refused renewal may later succeed. The excess is canceled in the round that sees it, or once the library can be reached. That includes requests that staff placed by hand for a listed edition.
+- **May a replacement be the same edition from the same library?** We read the spec as saying no, while a copy of it there is being lost. If that's the only source, the title stays under "Running short".
 
 ## Rules that must always hold
 1. A renewal that got no answer is checked before it's repeated, even after a crash, so no allowance is wasted.
@@ -12,3 +14,21 @@
 4. Open requests for a title never exceed its projected shortage.
 5. When a copy can't be kept until its group finishes, another edition or another library's copy is requested.
 6. No book becomes overdue without being on the volunteers' list.
+
+## Other rules
+- A copy that's due on the day that its group finishes is kept long enough.
+- The groups rely on the copies that last longest. The rest are spare: they aren't renewed, and are listed for return at once.
+- An overdue copy that's still needed is renewed if the library allows it. From its last day on, an unrenewed copy isn't counted on.
+- A refused renewal is tried again in each later round. Until it succeeds, the copy counts as lost on its due date.
+- If a library uses up a renewal without moving the due date, that loan isn't renewed again at that date.
+- A change that gets no answer is sent at most three times in a round. After that, or a refusal, a request goes to the next source.
+- A title is requested only once one of its groups is reading, or starts within `lead_days`. A group with no copies yet gets its whole set this way.
+- A copy that would last until those groups finish is requested at once. Any other is requested only for a shortage within `lead_days`, or within half the time that it could be kept if that's less.
+- Sources are tried by how long their copies would last, then in the config's order of editions and libraries. Only copies that are on the shelf are requested.
+- Requests and cancellations are sent on closed days too. Requests whose copies have arrived are canceled last.
+- For a library that can't be reached, its last reading stands in, and its unchecked requests count as open. Its copies don't make another library's too spare to renew.
+- Nothing is requested anywhere while some library has no saved reading, since its requests are unknown.
+- A damaged file in state/ is left alone, and its library is skipped. Removing it, or renaming a library, is safe once `settle_seconds` have passed since the last call.
+- A book whose edition isn't in the config is never renewed or canceled, but is listed for collection and return.
+- With `--watch`, the config is read again before each round. If it's invalid, the earlier one stays in use.
+- If the reply from `volunteers_url` is lost, the list is sent again, so it may arrive twice.
