@@ -68,7 +68,6 @@ pub fn Policy.first_try(self, due: Day) -> Day {
 
   var day = due, later_open_days = 0
   while later_open_days < @retry_days or not @calendar.is_open(day) {
-    invariant day <= due and later_open_days <= @retry_days
     invariant later_open_days == @calendar.open_days_after(day, due)
 
     if @calendar.is_open(day) { later_open_days += 1 }

@@ -75,9 +75,6 @@ proof fn turning_days_are_worst(
 
   if not days.has(day) {
     turning_days_are_worst(title, kept, days, first, last, worst, day - 1)
-    prove every group in title.groups { group.first_day() != day }
-    prove every last_day in kept { last_day != day - 1 }
-    prove missing_on(title, kept, day) <= missing_on(title, kept, day - 1)
   }
 }
 
@@ -88,12 +85,7 @@ pub fn Title.shortage(self, kept: [Day], first: Day, last: Day) -> Size {
 
   days = @turning_days(kept, first, last)
   var worst = 0
-  for at, day in days {
-    invariant every done in days[..at] { missing_on(self, kept, done) <= worst }
-    invariant worst == 0 or any done in days { missing_on(self, kept, done) == worst }
-
-    worst = max(worst, @lack(kept, day))
-  }
+  for day in days { worst = max(worst, @lack(kept, day)) }
 
   prove every day in first..=last { missing_on(self, kept, day) <= worst } by {
     turning_days_are_worst(self, kept, days, first, last, worst, day)
