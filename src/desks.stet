@@ -24,7 +24,7 @@ pub fn Desk.new(take library: Library, take api: Api, file: Path, settle_time: D
 // Picks up where the last round left off, and reads the account.
 pub fn Desk.open(edit self) {
   claim before Api.account(_) {
-    every load(_) returned saved { saved.unchecked.is_empty() or Desk.let_settle returned _ }
+    last load(_) returned saved and (saved.unchecked.is_empty() or Desk.let_settle returned _)
   }
 
   @library.memory = load(@file)
@@ -110,4 +110,8 @@ fn load(file: Path) -> Memory {
   json.decode_saved<Memory>(saved) catch e { fail error.other("{file.display()} is damaged: {e}") }
 }
 
-fn save(file: Path, saved: Memory) { io.save(file, json.encode(saved)) }
+fn save(file: Path, saved: Memory) {
+  claim if succeeds { io.save returned _ }
+
+  io.save(file, json.encode(saved))
+}

@@ -17,6 +17,7 @@ import ./schedule
 
 // Nothing goes round the checks that a Desk makes.
 claim never uses api.Api.send except [desks.Desk.carry_out]
+claim never uses api.Api.account except [desks.Desk.open, desks.Desk.carry_out]
 
 // Keeps library books renewed, and lists what to collect and return.
 data Options {
