@@ -4,7 +4,8 @@ import server/scenarios {
   checkpoint, move_clock, read_file, start_command, wait, CommandResult, Behavior, Peers,
   run_command, set_peer, set_peer_behavior, write_file,
 }
-import ./world { FakeLoan, World, config_json }
+import ./house_rules { CountsFrom, HouseRules }
+import ./world { FakeLoan, World }
 
 with scenarios
 with Peers = World {}
@@ -12,13 +13,22 @@ with Peers = World {}
 // Runs a story in which a group needs this many copies until this day of March.
 fn with_group(copies: Int, finishes: Int, story: fn()) {
   Peers.set_group(copies, finishes)
-  config = config_json(copies, finishes)
+  config = Peers.config_json()
   files: [(Str, [u8])] = [
     ("books/config.json", config),
     ("books/tokens/town", "town-token"),
     ("books/tokens/city", "city-token"),
   ]
   scenarios.run(main, autostart: false, files: files, story)
+}
+
+// Runs the test for each way of counting a renewal. From the due date, a repeat on the same day
+// would move the date again, so nothing but the check of the account can stop it.
+fn count_renewals_each_way() {
+  renews_from = each(CountsFrom.all)
+  for name in ["town", "city"] {
+    Peers.set_rules(name, HouseRules { ..Peers.rules(name), renews_from })
+  }
 }
 
 fn town_loan(id: Str, due: Int, used: Int = 0) -> FakeLoan {
@@ -37,6 +47,27 @@ test "a book is renewed late, around closed days, and only while its group needs
     Peers.lend(town_loan("t1", due: 8))
     run_daily(33)
     expect Peers.renewals == [("t1", 4), ("t1", 16)]
+  })
+}
+
+test "a holiday brings a renewal forward, and moves its due date on" {
+  Peers.set_rules("town", HouseRules { holidays: [7, 8, 23], renews_from: :due_date })
+  with_group(1, 24, () => {
+    Peers.lend(town_loan("t1", due: 9))
+    run_daily(24)
+    expect Peers.renewals == [("t1", 5)] and Peers.loans[0].due == 24
+  })
+}
+
+test "a book is renewed up to the card's expiry and no further, and is replaced" {
+  Peers.set_rules("town", HouseRules { card_expires: 8 })
+  count_renewals_each_way()
+  with_group(1, 12, () => {
+    Peers.lend(town_loan("t1", due: 4))
+    Peers.shelve("town", "second", 1)
+    Peers.shelve("city", "second", 1)
+    run_daily(10)
+    expect Peers.renewals == [("t1", 2)] and open_requests() == ["second at city"]
   })
 }
 
@@ -60,6 +91,7 @@ test "libraries are worked on at the same time" {
 }
 
 test "a renewal that's made after its call has failed isn't sent again" {
+  count_renewals_each_way()
   with_group(1, 12, () => {
     Peers.lend(town_loan("t1", due: 3))
     set_peer_behavior("town", Behavior { path: "/renewals", response: :late(100s) })
@@ -70,6 +102,7 @@ test "a renewal that's made after its call has failed isn't sent again" {
 }
 
 test "a renewal that's on its way when the program is killed isn't sent again" {
+  count_renewals_each_way()
   with_group(1, 12, () => {
     Peers.lend(town_loan("t1", due: 3))
     set_peer_behavior("town", Behavior { path: "/renewals", response: :late(100s) })
@@ -82,7 +115,25 @@ test "a renewal that's on its way when the program is killed isn't sent again" {
   })
 }
 
+test "a renewal isn't sent again while the account that would show it can't be read" {
+  count_renewals_each_way()
+  with_group(1, 40, () => {
+    Peers.lend(town_loan("t1", due: 3))
+    set_peer_behavior("town", Behavior { path: "/renewals", response: :late(10s) })
+    since = checkpoint()
+    first = start_command("books")
+    wait(1m)
+    set_peer_behavior("town", Behavior { path: "/account", response: :status(500) })
+    expect first.wait_for_exit(10m) == 1 and run_command("books").exit_code == 1
+
+    set_peer("town", :ok)
+    run_daily(2)
+    expect since.outgoing_calls("POST /renewals").size == 1 and Peers.renewals.size == 1
+  })
+}
+
 test "a renewal that keeps getting lost is checked before each of its three tries" {
+  count_renewals_each_way()
   with_group(1, 12, () => {
     Peers.lend(town_loan("t1", due: 3))
     set_peer_behavior("town", Behavior { path: "/renewals", response: :status(503) })
@@ -100,6 +151,7 @@ test "a renewal that keeps getting lost is checked before each of its three trie
 }
 
 test "whatever fails, each book is renewed once" {
+  count_renewals_each_way()
   with_group(2, 12, () => {
     Peers.lend(town_loan("t1", due: 3))
     Peers.lend(FakeLoan { library: "city", id: "c1", due: 2 })
@@ -110,6 +162,7 @@ test "whatever fails, each book is renewed once" {
 }
 
 test "two runs at once renew a book once" {
+  count_renewals_each_way()
   with_group(1, 12, () => {
     Peers.lend(town_loan("t1", due: 3))
     set_peer("town", :slow(2s))
@@ -249,7 +302,8 @@ test "a worker checks every day, takes up a new config, and outlasts a broken on
     Peers.lend(town_loan("t1", due: 5))
     worker = start_command("books --watch")
     wait(1h)
-    write_file("books/config.json", config_json(1, 12))
+    Peers.set_group(1, 12)
+    write_file("books/config.json", Peers.config_json())
     wait(24h)
     write_file("books/config.json", "[")
     wait(48h)
@@ -304,7 +358,7 @@ table Mistake  | right: Str        | wrong: Str    | message: Str {
 test "a mistake in the config is reported" {
   with_group(1, 20, () => {
     for mistake in Mistake.all {
-      write_file("books/config.json", config_json(1, 20).replace(mistake.right, mistake.wrong))
+      write_file("books/config.json", Peers.config_json().replace(mistake.right, mistake.wrong))
       run = run_command("books")
       expect run.exit_code == 2 and run.stderr.contains(mistake.message)
     }

@@ -4,6 +4,7 @@ import json
 import time
 import server/scenarios { FakeResponse, PeerRequest, Peers, peer_address }
 import ./dates { march_date }
+import ./house_rules { HouseRules }
 
 pub data FakeLoan {
   library: Text,
@@ -12,11 +13,14 @@ pub data FakeLoan {
   due: Int,
   used: Int = 0,
   is_refused: Bool = false,
+  is_unchecked: Bool = false,  // A renewal has come since the account was last read.
 }
 
 pub data FakeRequest { library: Text, id: Text, edition: Text, day: Int }
 
 pub shared type World {
+  pub libraries: Map<Text, HouseRules> =
+    Map.of_pairs([("town", HouseRules { closes_at_weekends: true }), ("city", HouseRules {})]),
   pub requests: List<FakeRequest> = [],
   pub lists: List<Text> = [],  // What the volunteers have received.
   pub requests_made: Int = 0,
@@ -27,20 +31,27 @@ pub shared type World {
   pub renewals: List<(Text, Int)> = [],  // Each renewal that was made, and its day.
 }
 
-fn is_open(library: Str, day: Int) -> Bool { library != "town" or march_date(day).weekday() <= 5 }
+pub fn World.rules(self, library: Str) -> HouseRules {
+  @libraries.get(library) else panic("there's no such library")
+}
 
-fn due_after_two_weeks(library: Str, today: Int) -> Int {
-  var due = today + 14
-  while not is_open(library, due) { due += 1 }
-  due
+pub fn World.set_rules(edit self, library: Str, take rules: HouseRules) {
+  @libraries[library] = rules
 }
 
 fn World.renew(edit self, library: Str, id: Str, today: Int) -> FakeResponse {
   edit loan = @loans.first_where(loan => loan.library == library and loan.id == id)
     else return FakeResponse { status: 409 }
-  due = due_after_two_weeks(library, today)
-  expect is_open(library, today) and loan.used < 2
-  expect due > loan.due  // A renewal that's repeated on one day breaks this too.
+  rules = @libraries.get(library) else panic("there's no such library")
+  due = rules.renewed_due(loan.due, today)
+  expect rules.is_open(today) and loan.used < rules.max_renewals
+
+  // Rules 1, 2 and 3 of NOTES.md are checked apart, so that none can hide a break of another.
+  expect not loan.is_unchecked
+  expect due > loan.due
+  expect not rules.can_wait(loan.due, today)
+
+  loan.is_unchecked = true
   if loan.is_refused { return FakeResponse { status: 409 } }
   loan.due = due
   loan.used += 1
@@ -62,9 +73,10 @@ pub fn World.allow_renewals(edit self) {
 // in use goes back on its last day.
 pub fn World.run_errands(edit self, list: Str, today: Int) {
   for request in copy @requests {
-    if is_open(request.library, today) and today >= request.day + 2 {
+    rules = @rules(request.library)
+    if rules.is_open(today) and today >= request.day + 2 {
       expect list.contains("of Holes ({request.edition})")
-      due = due_after_two_weeks(request.library, today)
+      due = rules.due_after(today, rules.loan_days)
       @lend(FakeLoan { library: request.library, id: request.id, edition: request.edition, due })
       @requests.retain(other => other.id != request.id)
     }
@@ -72,7 +84,9 @@ pub fn World.run_errands(edit self, list: Str, today: Int) {
 
   for loan in copy @loans {
     line = list.lines().first_where(line => line.contains("copy {loan.id},")) else continue
-    if is_open(loan.library, today) and (line.ends_with("no longer needed") or loan.due == today) {
+    rules = @rules(loan.library)
+    is_last_day = rules.last_day(loan.due) == today
+    if rules.is_open(today) and (line.ends_with("no longer needed") or is_last_day) {
       @stock.get_or_insert((loan.library, loan.edition), 0) += 1
       @loans.retain(other => other.id != loan.id)
     }
@@ -84,25 +98,17 @@ pub fn World.set_group(edit self, copies: Int, finishes: Int) {
   @finishes = finishes
 }
 
-// Renews a copy in thought, each time on the third open day from the end, until it can't be.
-fn can_be_kept(loan: FakeLoan, finishes: Int, today: Int) -> Bool {
-  var due = loan.due
-  if loan.is_refused or due <= today { return due >= finishes }
-  for _ in loan.used..2 {
-    var open_days = List<Int>()
-    for day in today..=due {
-      if is_open(loan.library, day) { open_days.push(day) }
-    }
-
-    due = due_after_two_weeks(loan.library, open_days.last_items(3)[0])
-  }
-
-  due >= finishes
+// The last day on which a copy can be counted on, once today's renewals have been tried.
+fn World.kept_until(self, loan: FakeLoan, today: Int) -> Int {
+  rules = @rules(loan.library)
+  last_day = rules.last_day(loan.due)
+  if loan.is_refused or last_day <= today { return last_day }
+  rules.kept_until(loan.due, loan.used, today)
 }
 
 pub fn World.shortage(self, today: Int) -> Int {
   if today > @finishes { return 0 }
-  max(@copies_needed - @loans.count(loan => can_be_kept(loan, @finishes, today)), 0)
+  max(@copies_needed - @loans.count(loan => @kept_until(loan, today) >= @finishes), 0)
 }
 
 fn World.request(edit self, library: Str, edition: Str, today: Int) -> FakeResponse {
@@ -123,7 +129,11 @@ fn World.cancel(edit self, id: Str) -> FakeResponse {
 }
 
 // A requested copy is ready after two days, and then waits for a week.
-fn World.account(self, library: Str, today: Int) -> FakeResponse {
+fn World.account(edit self, library: Str, today: Int) -> FakeResponse {
+  for edit loan in @loans {
+    if loan.library == library { loan.is_unchecked = false }
+  }
+
   loans = @loans.filter(loan => loan.library == library).map(loan => {
     json.object()
       .put("id", loan.id)
@@ -169,28 +179,15 @@ pub World is Peers {
   }
 }
 
-// Both libraries lend for two weeks and renew twice. "town" is closed at weekends.
-fn library_json(name: Str) -> Text {
-  closed: List<Text> = if name == "town" { ["saturday", "sunday"] } else { [] }
-  json.object()
-    .put("name", name)
-    .put("url", peer_address(name))
-    .put("loan_days", 14)
-    .put("renewal_days", 14)
-    .put("max_renewals", 2)
-    .put("closed_weekdays", closed)
-    .finish()
-}
-
 // A config in which one group reads Holes, which has the editions "first" and "second".
-pub fn config_json(copies: Int, finishes: Int) -> Text {
+pub fn World.config_json(self) -> Text {
   """
     \{
       "volunteers_url": "{peer_address("volunteers")}/chat",
-      "libraries": [{library_json("town")}, {library_json("city")}],
+      "libraries": [{@libraries.map((name, rules) => rules.config_json(name)).join(", ")}],
       "titles": [\{"title": "Holes", "editions": ["first", "second"], "groups": [
-        \{"name": "Otters", "copies": {copies}, "starts": "2027-02-01",
-          "finishes": "{march_date(finishes)}"\}
+        \{"name": "Otters", "copies": {@copies_needed}, "starts": "2027-02-01",
+          "finishes": "{march_date(@finishes)}"\}
       ]\}]
     \}
     """
