@@ -123,7 +123,17 @@ pub fn Policy.keep_until(self, due: Day, renewals_used: Count, today: Day, horiz
   min(@return_by(latest_due), horizon)
 }
 
-// The same, for a copy that would be borrowed today.
+// Whether a copy that's collected today could be kept overnight, as it can until the card runs out.
+pub fn Policy.can_lend(self, today: Day) -> Bool {
+  claim result == match @card_expires {
+    some(expiry) => any day in today + 1..=expiry { @calendar.is_open(day) }
+    none => true
+  }
+
+  @due_for(today + @loan_days) > today
+}
+
+// Like `keep_until`, for a copy that would be borrowed today.
 pub fn Policy.keep_new_copy_until(self, today: Day, horizon: Day) -> Day {
   due = @due_for(today + @loan_days)
   if due < today { return min(due, horizon) }  // The card has expired.

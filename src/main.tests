@@ -201,6 +201,21 @@ test "a refused renewal brings a request, which is canceled if the renewal works
   })
 }
 
+test "a request that's still open when the card runs out is made elsewhere" {
+  Peers.set_rules("town", HouseRules { card_expires: 3 })
+  with_group(1, 20, () => {
+    Peers.shelve("town", "first", 1)
+    run_daily(1)
+    Peers.shelve("city", "first", 1)
+    run_daily(1)
+    expect open_requests() == ["first at town"]
+
+    // If it were collected today, it would be overdue before the next list.
+    expect not run_command("books").stdout.contains("Collect")
+    expect open_requests() == ["first at city"]
+  })
+}
+
 test "if a library won't take a request, the next source is asked" {
   with_group(1, 20, () => {
     for name in ["town", "city"] { Peers.shelve(name, "first", 1) }

@@ -91,5 +91,18 @@ pub fn cancellations(shelf: Shelf, cancelable: [OpenRequest], today: Day) -> Lis
   cancelable
     .sorted_by(open => open.request.collect_by is not none)
     .first_items(excess)
-    .map(open => Order { library: open.library, change: :cancel(open.request.id) })
+    .map(open => cancellation(open))
+}
+
+// Cancels the requests at libraries whose cards have run out. Such a copy would be due on the day
+// that it was collected, if it were lent at all, and its request keeps one from being made
+// elsewhere.
+pub fn cancel_stranded(cancelable: [OpenRequest], libraries: [Library], today: Day) -> List<Order> {
+  cancelable
+    .filter(open => not libraries[open.library].policy.can_lend(today))
+    .map(open => cancellation(open))
+}
+
+fn cancellation(open: OpenRequest) -> Order {
+  Order { library: open.library, change: :cancel(open.request.id) }
 }

@@ -36,10 +36,13 @@ fn Round.renewals(self, libraries: [Library], today: Day) -> List<Order> {
   orders
 }
 
-fn Round.cancellations(self, shelf: Shelf, today: Day) -> List<Order> {
+fn Round.cancellations(self, shelf: Shelf, libraries: [Library], today: Day) -> List<Order> {
   cancelable =
     shelf.requests.filter(open => @visits[open.library].may_try(:cancel(open.request.id)))
-  replacements.cancellations(shelf, cancelable, today)
+
+  // Any excess that's left after these is seen in the next step.
+  stranded = replacements.cancel_stranded(cancelable, libraries, today)
+  if stranded.is_empty() { replacements.cancellations(shelf, cancelable, today) } else { stranded }
 }
 
 fn Round.requests(
@@ -79,7 +82,7 @@ fn Round.next_step(edit self, today: Day) -> List<Order> {
   if not renewals.is_empty() { return renewals }
 
   all_shelves = shelves.gather(@config.titles, libraries, today, :after_renewing)
-  cancellations = all_shelves.flat_map(shelf => @cancellations(shelf, today))
+  cancellations = all_shelves.flat_map(shelf => @cancellations(shelf, libraries, today))
   cancellations + @requests(all_shelves, libraries, today)
 }
 
