@@ -5,21 +5,27 @@ import server/scenarios {
   run_command, set_peer, set_peer_behavior, write_file,
 }
 import ./house_rules { CountsFrom, HouseRules }
-import ./world { FakeLoan, World }
+import ./world { Book, FakeGroup, FakeLoan, World }
 
 with scenarios
 with Peers = World {}
 
-// Runs a story in which a group needs this many copies until this day of March.
-fn with_group(copies: Int, finishes: Int, story: fn()) {
-  Peers.set_group(copies, finishes)
+// Runs a story with a config that describes the world as it has been set up.
+fn with_world(story: fn()) {
   config = Peers.config_json()
   files: [(Str, [u8])] = [
     ("books/config.json", config),
     ("books/tokens/town", "town-token"),
     ("books/tokens/city", "city-token"),
+    ("books/tokens/county", "county-token"),
   ]
   scenarios.run(main, autostart: false, files: files, story)
+}
+
+// Runs a story in which a group needs this many copies until this day of March.
+fn with_group(copies: Int, finishes: Int, story: fn()) {
+  Peers.set_group(copies, finishes)
+  with_world(story)
 }
 
 // Runs the test for each way of counting a renewal. From the due date, a repeat on the same day
@@ -250,6 +256,25 @@ test "whatever fails, as many copies are requested as are lacking" {
   })
 }
 
+test "whatever fails, each title gets the requests that its own groups lack" {
+  count_renewals_each_way()
+  Peers.set_groups([
+    FakeGroup { book: :holes, copies: 1, starts: 1, finishes: 10 },
+    FakeGroup { book: :holes, copies: 2, starts: 10, finishes: 20 },
+    FakeGroup { book: :matilda, copies: 1, starts: 1, finishes: 9 },
+    FakeGroup { book: :matilda, copies: 1, starts: 10, finishes: 20 },
+  ])
+
+  with_world(() => {
+    Peers.lend(town_loan("t1", due: 3))
+    for edition in ["second", "paperback"] { Peers.shelve("city", edition, 5) }
+    _ = simulate(() => run_command("books"))
+    run_daily(1)
+    expect open_requests() == ["paperback at city", "second at city", "second at city"]
+    expect Peers.requests_made == 3 and Peers.renewals.size == 1
+  })
+}
+
 type Due = Int where 8 <= it <= 12
 type Used = Int where 0 <= it <= 2
 type Finish = Int where 1 <= it <= 70
@@ -276,11 +301,124 @@ test "a group that's served by the list always has its books, and none is ever o
     for today in 1..=finishes + 3 {
       run = run_command("books")
       expect run.exit_code == 0
-      expect Peers.requests.size <= Peers.shortage(today)
+      expect Peers.requests.size <= Peers.shortage(:holes, today)
       expect today > finishes or Peers.loans.size >= 3
       Peers.run_errands(run.stdout, today)
       expect Peers.loans.all(loan => loan.due > today)
       move_clock(24h)
+    }
+
+    expect Peers.loans.is_empty() and Peers.requests.is_empty()
+  })
+}
+
+type Few = Int where 0 <= it <= 3
+type Length = Int where 3 <= it <= 16
+type DayOfTerm = Int where 1 <= it <= 30
+
+data DrawnRules {
+  closes_at_weekends: Bool,
+  holiday: (DayOfTerm, Few),  // The day before it, and its length.
+  loan_days: Length,
+  renewal_days: Length,
+  max_renewals: Few,
+  renews_from: CountsFrom,
+  retry_days: Few,
+  card_days: DayOfTerm?,
+}
+
+fn DrawnRules.rules(self) -> HouseRules {
+  (eve, length) = @holiday
+  HouseRules {
+    closes_at_weekends: @closes_at_weekends,
+    holidays: List.filled_by(length, day => eve + 1 + day),
+    loan_days: @loan_days,
+    renewal_days: @renewal_days,
+    max_renewals: @max_renewals,
+    renews_from: @renews_from,
+    retry_days: @retry_days,
+    card_expires: @card_days.map(days => 10 + days),
+  }
+}
+
+// Runs a day's round, and does what its list says.
+fn serve_for_a_day(today: Int) {
+  run = run_command("books")
+  expect run.exit_code == 0
+  for book in Book.all {
+    expect Peers.requests_for(book) <= Peers.shortage(book, today)
+    expect run.stdout.contains("{book.title}: up to") == (Peers.shortage(book, today) > 0)
+  }
+
+  Peers.run_errands(run.stdout, today)
+  expect Peers.loans.all(loan => Peers.rules(loan.library).last_day(loan.due) > today)
+  move_clock(24h)
+}
+
+test "under any rules, no group loses a copy that could have been kept, and none is overdue" (
+  town: DrawnRules,
+  city: DrawnRules,
+  groups: [(Few, DayOfTerm, Length); 4],
+  loans: [(Bool, Length, Used); 10],
+) {
+  set_time_limit(120s)
+  Peers.set_rules("town", town.rules())
+  Peers.set_rules("city", city.rules())
+  Peers.set_groups(List.filled_by(4, at => {
+    (copies, starts, days) = groups[at]
+    FakeGroup { book: Book.all[at % 2], copies, starts, finishes: starts + days }
+  }))
+
+  with_world(() => {
+    editions = ["first", "second", "hardback", "paperback", "atlas"]
+    for at, (is_town, due, used) in loans {
+      library = if is_town { "town" } else { "city" }
+      Peers.lend(FakeLoan { library, id: "a{at}", edition: editions[at % 5], due, used })
+      Peers.shelve(library, editions[(at + 1) % 5], 2)
+    }
+
+    var outlooks = Book.all.map(_ => Map<Int, Int>())
+    for today in 1..=(Peers.groups.map(group => group.finishes).max() else 0) + 1 {
+      serve_for_a_day(today)
+
+      // A missed renewal, or a needed copy that was sent back, would make some day look worse.
+      for at, book in Book.all {
+        outlook = Peers.outlook(book, today)
+        expect outlooks[at].all((day, lacking) => day <= today or outlook[day] <= lacking)
+        outlooks[at] = outlook
+      }
+    }
+
+    expect Peers.requests.is_empty()
+  })
+}
+
+test "groups that share two titles have their books every day, past holidays and a card's expiry" {
+  town = HouseRules { closes_at_weekends: true, holidays: [26, 29], renews_from: :due_date }
+  Peers.set_rules("town", town)
+  Peers.set_rules("city", HouseRules { loan_days: 21, renewal_days: 7, card_expires: 40 })
+  Peers.set_rules("county", HouseRules { max_renewals: 1 })
+  Peers.set_groups([
+    FakeGroup { book: :holes, copies: 2, starts: 1, finishes: 30 },
+    FakeGroup { book: :holes, copies: 2, starts: 25, finishes: 60 },
+    FakeGroup { book: :matilda, copies: 3, starts: 8, finishes: 20 },
+    FakeGroup { book: :matilda, copies: 1, starts: 38, finishes: 55 },
+  ])
+
+  with_world(() => {
+    Peers.lend(town_loan("t1", due: 12, used: 1))
+    Peers.lend(FakeLoan { library: "city", id: "c1", due: 9 })
+    Peers.lend(FakeLoan { ..town_loan("t2", due: 29), edition: "atlas" })
+    for name in ["town", "city", "county"] {
+      for edition in ["first", "second", "hardback", "paperback"] { Peers.shelve(name, edition, 2) }
+    }
+
+    for today in 1..=64 {
+      for book in Book.all {
+        expect Peers.loans.count(loan => book.has(loan.edition)) >= Peers.demand(book, today)
+      }
+
+      serve_for_a_day(today)
     }
 
     expect Peers.loans.is_empty() and Peers.requests.is_empty()

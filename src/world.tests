@@ -18,6 +18,19 @@ pub data FakeLoan {
 
 pub data FakeRequest { library: Text, id: Text, edition: Text, day: Int }
 
+pub table Book | title: Str | edition: Str | other_edition: Str {
+  holes        | "Holes"    | "first"      | "second"
+  matilda      | "Matilda"  | "hardback"   | "paperback"
+}
+
+pub fn Book.has(self, edition: Str) -> Bool { edition == @edition or edition == @other_edition }
+
+fn book_of(edition: Str) -> Book {
+  Book.all.first_where(book => book.has(edition)) else panic("that isn't one of the groups' books")
+}
+
+pub data FakeGroup { book: Book, copies: Int, starts: Int, finishes: Int }
+
 pub shared type World {
   pub libraries: Map<Text, HouseRules> =
     Map.of_pairs([("town", HouseRules { closes_at_weekends: true }), ("city", HouseRules {})]),
@@ -25,8 +38,7 @@ pub shared type World {
   pub lists: List<Text> = [],  // What the volunteers have received.
   pub requests_made: Int = 0,
   pub stock: Map<(Text, Text), Int> = Map(),  // By library and edition.
-  pub copies_needed: Int = 0,
-  pub finishes: Int = 0,
+  pub groups: List<FakeGroup> = [],
   pub loans: List<FakeLoan> = [],
   pub renewals: List<(Text, Int)> = [],  // Each renewal that was made, and its day.
 }
@@ -50,6 +62,9 @@ fn World.renew(edit self, library: Str, id: Str, today: Int) -> FakeResponse {
   expect not loan.is_unchecked
   expect due > loan.due
   expect not rules.can_wait(loan.due, today)
+  expect @groups.any(
+    group => group.book.has(loan.edition) and group.finishes > rules.last_day(loan.due)
+  )
 
   loan.is_unchecked = true
   if loan.is_refused { return FakeResponse { status: 409 } }
@@ -75,7 +90,7 @@ pub fn World.run_errands(edit self, list: Str, today: Int) {
   for request in copy @requests {
     rules = @rules(request.library)
     if rules.is_open(today) and today >= request.day + 2 {
-      expect list.contains("of Holes ({request.edition})")
+      expect list.contains("of {book_of(request.edition).title} ({request.edition})")
       due = rules.due_after(today, rules.loan_days)
       @lend(FakeLoan { library: request.library, id: request.id, edition: request.edition, due })
       @requests.retain(other => other.id != request.id)
@@ -93,9 +108,11 @@ pub fn World.run_errands(edit self, list: Str, today: Int) {
   }
 }
 
+pub fn World.set_groups(edit self, take groups: List<FakeGroup>) { @groups = groups }
+
+// Leaves just one group, which has been reading Holes since the 1st of February.
 pub fn World.set_group(edit self, copies: Int, finishes: Int) {
-  @copies_needed = copies
-  @finishes = finishes
+  @groups = [FakeGroup { book: :holes, copies, starts: -27, finishes }]
 }
 
 // The last day on which a copy can be counted on, once today's renewals have been tried.
@@ -106,13 +123,34 @@ fn World.kept_until(self, loan: FakeLoan, today: Int) -> Int {
   rules.kept_until(loan.due, loan.used, today)
 }
 
-pub fn World.shortage(self, today: Int) -> Int {
-  if today > @finishes { return 0 }
-  max(@copies_needed - @loans.count(loan => @kept_until(loan, today) >= @finishes), 0)
+// How many copies of a book the groups need on a day.
+pub fn World.demand(self, book: Book, day: Int) -> Int {
+  @groups
+    .filter(group => group.book == book and group.starts <= day <= group.finishes)
+    .sum(group => group.copies)
+}
+
+// How many copies of a book will be lacking on each day, from today until the last group finishes.
+pub fn World.outlook(self, book: Book, today: Int) -> Map<Int, Int> {
+  last_days = @loans.filter(loan => book.has(loan.edition)).map(loan => @kept_until(loan, today))
+  var lacking = Map<Int, Int>()
+  for day in today..=(@groups.map(group => group.finishes).max() else today) {
+    lacking[day] = max(@demand(book, day) - last_days.count(last_day => last_day >= day), 0)
+  }
+
+  lacking
+}
+
+pub fn World.shortage(self, book: Book, today: Int) -> Int {
+  @outlook(book, today).values().max() else 0
+}
+
+pub fn World.requests_for(self, book: Book) -> Int {
+  @requests.count(request => book.has(request.edition))
 }
 
 fn World.request(edit self, library: Str, edition: Str, today: Int) -> FakeResponse {
-  expect @requests.size < @shortage(today)
+  expect @requests_for(book_of(edition)) < @shortage(book_of(edition), today)
   edit left = @stock.get_or_insert((Text(library), Text(edition)), 0)
   if left == 0 { return FakeResponse { status: 409 } }
   left -= 1
@@ -179,16 +217,28 @@ pub World is Peers {
   }
 }
 
-// A config in which one group reads Holes, which has the editions "first" and "second".
+fn World.title_json(self, book: Book) -> Text {
+  groups = @groups.filter(group => group.book == book).map(group => {
+    json.object()
+      .put("name", "Otters")
+      .put("copies", group.copies)
+      .put("starts", march_date(group.starts))
+      .put("finishes", march_date(group.finishes))
+      .finish()
+  })
+
+  editions: List<Text> = [book.edition, book.other_edition]
+  json.object()
+    .put("title", book.title)
+    .put("editions", editions)
+    .raw_list("groups", groups)
+    .finish()
+}
+
 pub fn World.config_json(self) -> Text {
-  """
-    \{
-      "volunteers_url": "{peer_address("volunteers")}/chat",
-      "libraries": [{@libraries.map((name, rules) => rules.config_json(name)).join(", ")}],
-      "titles": [\{"title": "Holes", "editions": ["first", "second"], "groups": [
-        \{"name": "Otters", "copies": {@copies_needed}, "starts": "2027-02-01",
-          "finishes": "{march_date(@finishes)}"\}
-      ]\}]
-    \}
-    """
+  json.object()
+    .put("volunteers_url", "{peer_address("volunteers")}/chat")
+    .raw_list("libraries", @libraries.map((name, rules) => rules.config_json(name)))
+    .raw_list("titles", Book.all.map(book => @title_json(book)))
+    .finish()
 }
