@@ -34,6 +34,14 @@ pub spec fn Calendar.open_days_after(self, start: Int, end: Int) -> Int {
   @open_days_after(start + 1, end) + if @is_open(start + 1) { 1 } else { 0 }
 }
 
+pub spec fn Calendar.is_first_open_from(self, day: Int, start: Int) -> Bool {
+  day >= start and @is_open(day) and every skipped in start..day { not @is_open(skipped) }
+}
+
+pub spec fn Calendar.is_last_open_by(self, day: Int, end: Int) -> Bool {
+  day <= end and @is_open(day) and every skipped in day + 1..=end { not @is_open(skipped) }
+}
+
 pub fn Calendar.open_on_or_after(self, day: Day) -> Day {
   claim result >= day and @is_open(result)
   claim every skipped in day..result { not @is_open(skipped) }
