@@ -17,6 +17,14 @@ pub fn Library.is_worth_asking(self, loan: Loan) -> Bool {
   loan.renewable and @memory.setback(loan) != :no_gain
 }
 
+// Whether a loan is to be renewed today, supposing that a group needs it for longer.
+pub spec fn Library.is_ready_to_renew(self, loan: Loan, today: Day) -> Bool {
+  @is_current
+    and loan.renewable
+    and @memory.setback(loan) is not some(:no_gain)
+    and @policy.is_renewal_day(loan.due_day(), loan.renewals_used, today)
+}
+
 // The renewals to send today, of the loans whose ids are in `needed_longer`.
 pub fn Library.renewals(self, needed_longer: Set<Text>, today: Day) -> List<Change> {
   // Nothing is renewed on the strength of an old reading.
@@ -30,6 +38,21 @@ pub fn Library.renewals(self, needed_longer: Set<Text>, today: Day) -> List<Chan
         and @policy.due_if_renewed(loan.due_day(), today) > loan.due_day()
     }
   }
+
+  // None is early or unneeded, none is left out, and none is there twice.
+  claim every change in result {
+    any loan in @memory.loans() {
+      change == :renew(loan.id) and needed_longer.has(loan.id) and @is_ready_to_renew(loan, today)
+    }
+  }
+
+  claim every loan in @memory.loans() {
+    if needed_longer.has(loan.id) and @is_ready_to_renew(loan, today) {
+      result.has(:renew(loan.id))
+    }
+  }
+
+  claim result.all_distinct(change => change)
 
   if not @is_current { return [] }
   @memory.loans()

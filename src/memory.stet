@@ -24,6 +24,8 @@ pub Memory is Json { is_saved = true }
 pub fn Memory.new() -> Memory { Memory {} }
 
 pub fn Memory.loans(self) -> [Loan] {
+  claim result.all_distinct(loan => loan.id)
+
   account = @account else return []
   account.loans
 }
@@ -48,6 +50,8 @@ pub fn Memory.note_refusal(edit self, change: Change) {
 
 // Takes in a reading of the account that shows the outcome of every unchecked change.
 pub fn Memory.observe(edit self, take account: Account) {
+  claim @account == account and @unchecked.is_empty()
+
   loans_before = Map.of(@loans(), loan => (loan.id, loan))
   sent = Set.of(@unchecked)
   var setbacks = Map<Text, Setback>()
