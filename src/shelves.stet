@@ -3,7 +3,7 @@ import ./accounts { Request }
 import ./calendar { Day }
 import ./lending { Loan }
 import ./libraries { Library }
-import ./titles { Title }
+import ./titles { Title, missing_on }
 
 // A copy whose last day is today can be counted on only until its renewal has been tried.
 pub type Stage = before_renewing | after_renewing
@@ -98,14 +98,100 @@ fn project(
   BorrowedCopy { library: position, loan, return_by, best_until, kept_until }
 }
 
+pub spec fn BorrowedCopy.is_needed_on(self, day: Int) -> Bool {
+  @needed_until is some(until) and day <= until
+}
+
+// How many copies the groups would lack on a day, if they had only these.
+spec fn missing_with(title: Title, copies: [BorrowedCopy], day: Int) -> Int {
+  missing_on(title, copies.map(held => held.kept_until), day)
+}
+
+// A copy is needed until the last day that it could cover, and that the better copies can't.
+spec fn is_marked(held: BorrowedCopy, better: [Day], title: Title, today: Day) -> Bool {
+  (held.needed_until is not some(until)
+      or (today <= until <= held.best_until and missing_on(title, better, until) > 0))
+    and every day in today..=held.best_until {
+      if missing_on(title, better, day) > 0 { held.is_needed_on(day) }
+    }
+}
+
+pub spec fn Shelf.is_marked(self, today: Day) -> Bool {
+  kept = @copies.map(held => held.kept_until)
+  (every at in 1..kept.size { kept[at - 1] >= kept[at] })
+    and every at, held in @copies { is_marked(held, kept[..at], @title, today) }
+}
+
+// If every copy went back as soon as it's called spare, no day would lack more than it does anyway.
+pub spec fn Shelf.can_do_without_spares(self, today: Day) -> Bool {
+  every day: Day {
+    if day >= today {
+      missing_with(@title, @copies.filter(held => held.is_needed_on(day)), day)
+        <= max(missing_with(@title, @copies, day), 0)
+    }
+  }
+}
+
+proof fn spares_are_not_missed(shelf: Shelf, today: Day, day: Day, count: Int) {
+  require shelf.is_marked(today) and day >= today and 0 <= count <= shelf.copies.size
+  require every held in shelf.copies { held.kept_until <= held.best_until }
+  decreases count
+  claim missing_with(shelf.title, shelf.copies[..count].filter(held => held.is_needed_on(day)), day)
+    <= max(missing_with(shelf.title, shelf.copies[..count], day), 0)
+
+  if count > 0 {
+    spares_are_not_missed(shelf, today, day, count - 1)
+    prove is_marked(
+      shelf.copies[count - 1],
+      shelf.copies.map(held => held.kept_until)[..count - 1],
+      shelf.title,
+      today,
+    )
+  }
+}
+
+spec fn BorrowedCopy.unmarked(self) -> BorrowedCopy { BorrowedCopy { ..self, needed_until: none } }
+
 // The groups rely first on the copies that last longest, and then on those that need renewing
 // least.
 fn Shelf.mark_needed(edit self, today: Day) {
+  proved require every held in @copies { held.kept_until <= held.best_until }
+  claim @is_marked(today)
+  claim @can_do_without_spares(today)
+
+  // No copy is lost, added or otherwise changed.
+  claim identical(self, Shelf { ..old self, copies: @copies })
+  claim is_permutation(
+    @copies.map(held => held.unmarked()),
+    (old @copies).map(held => held.unmarked()),
+  )
+
   @copies.sort_by(held => (-held.kept_until, -held.return_by, held.library, held.loan.id[..]))
+  spec sorted = @copies
+  spec kept = sorted.map(held => held.kept_until)
+  prove every at in 1..kept.size { kept[at - 1] >= kept[at] }
   var better = List<Day>()
-  for edit held in @copies {
+  for at, edit held in @copies {
+    invariant @copies.size == sorted.size
+    invariant every i, each in @copies { each.unmarked() == sorted[i].unmarked() }
+    invariant better == kept[..at]
+    invariant every i in 0..at { is_marked(@copies[i], kept[..i], @title, today) }
+
     held.needed_until = @title.last_day_short(better, today, held.best_until)
+    prove is_marked(held, kept[..at], @title, today)
     better.push(held.kept_until)
+  }
+
+  prove @copies.map(held => held.unmarked()) == sorted.map(held => held.unmarked())
+  prove @copies.map(held => held.kept_until) == kept
+  prove @is_marked(today)
+  prove every day: Day {
+    if day >= today {
+      missing_with(@title, @copies.filter(held => held.is_needed_on(day)), day)
+        <= max(missing_with(@title, @copies, day), 0)
+    }
+  } by {
+    spares_are_not_missed(self, today, day, @copies.size)
   }
 }
 

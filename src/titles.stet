@@ -100,15 +100,42 @@ pub fn Title.first_day_short(self, kept: [Day], today: Day) -> Day? {
 }
 
 // The day on which the last group finishes.
-pub fn Title.last_day(self) -> Day? { @groups.map(group => group.last_day()).max() }
+pub fn Title.last_day(self) -> Day? {
+  claim every group in @groups { result is some(day) and group.last_day() <= day }
+  claim if result is some(day) {
+    any group in @groups { group.last_day() == day }
+  }
+
+  @groups.map(group => group.last_day()).max()
+}
 
 // The same, among the groups that have started by this day.
 pub fn Title.last_day_of_groups_started_by(self, day: Day) -> Day? {
   @groups.filter(group => group.first_day() <= day).map(group => group.last_day()).max()
 }
 
+// Copies only go back, so a lack can't end until a group finishes.
+proof fn lack_lasts_until_a_finish(title: Title, kept: [Day], day: Day, last: Day) {
+  require day <= last and missing_on(title, kept, day) > 0
+  decreases last - day
+  claim any group in title.groups {
+    group.last_day() >= day and missing_on(title, kept, min(group.last_day(), last)) > 0
+  }
+
+  if day < last and title.groups.all(group => group.last_day() != day) {
+    lack_lasts_until_a_finish(title, kept, day + 1, last)
+  }
+}
+
 // The last day from `first` to `last` on which copies are lacking.
 pub fn Title.last_day_short(self, kept: [Day], first: Day, last: Day) -> Day? {
+  claim if result is some(day) { first <= day <= last and missing_on(self, kept, day) > 0 }
+  claim every day in first..=last {
+    if missing_on(self, kept, day) > 0 { result is some(found) and day <= found }
+  } by {
+    lack_lasts_until_a_finish(self, kept, day, last)
+  }
+
   @groups
     .map(group => min(group.last_day(), last))
     .filter(day => day >= first and @lack(kept, day) > 0)
