@@ -6,7 +6,7 @@ import time
 import ./calendar { Calendar, ClosedWeekdays }
 import ./lending { Count, Days, Period, Policy, RenewsFrom }
 import ./schedule { Hour }
-import ./titles { Title }
+import ./titles { Title, share_no_edition }
 
 // A library's name is also the name of its files.
 type LibraryName = Text
@@ -74,5 +74,24 @@ pub data Config {
     "volunteers_url must be an http or https address"
 
 pub Config is Json
+
+pub proof fn editions_are_not_shared(config: Config) {
+  claim share_no_edition(config.titles)
+
+  distinct_editions_are_not_shared(config.titles)
+}
+
+proof fn distinct_editions_are_not_shared(titles: [Title]) {
+  require titles.flat_map(title => title.editions).all_distinct(edition => edition)
+  claim share_no_edition(titles)
+
+  if titles.last() is some(last) {
+    others = titles[..titles.size - 1]
+    earlier = others.flat_map(title => title.editions)
+    prove titles.flat_map(title => title.editions) == earlier + last.editions
+    prove every edition in last.editions { not earlier.has(edition) }
+    distinct_editions_are_not_shared(others)
+  }
+}
 
 pub fn Config.volunteers_address(self) -> Url? { address_of(try @volunteers_url) }

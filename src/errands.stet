@@ -5,7 +5,7 @@ import ./calendar { Day }
 import ./lending { Days, Loan, Policy }
 import ./libraries { Library }
 import ./shelves { BorrowedCopy, Shelf }
-import ./titles { Title }
+import ./titles { Title, share_no_edition }
 
 type Reason = not_needed | in_use(until: Day) | not_renewed_yet
 
@@ -128,6 +128,8 @@ fn section(heading: Str, lines: [Text]) -> Text {
 }
 
 pub fn list(titles: [Title], libraries: [Library], today: Day, notice_days: Days) -> Text {
+  proved require share_no_edition(titles)
+
   all_shelves = shelves.gather(titles, libraries, today, :after_renewing)
   var trips = libraries.map(_ => Trip {})
   for shelf in all_shelves { add_shelf(edit trips, shelf, libraries, today, notice_days) }

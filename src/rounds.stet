@@ -4,7 +4,7 @@ import zone { Zone }
 import ./accounts { Order }
 import ./api { Api }
 import ./calendar { Day }
-import ./config { Config, LibraryConfig }
+import ./config { Config, LibraryConfig, editions_are_not_shared }
 import ./desks { Desk }
 import ./errands
 import ./libraries { Library }
@@ -26,6 +26,7 @@ fn today_in(local: Zone) -> Day { local.to_local(Clock.now()).date.day_number() 
 fn Round.libraries(self) -> List<Library> { @visits.map(visit => visit.desk.library) }
 
 fn Round.renewals(self, libraries: [Library], today: Day) -> List<Order> {
+  proof editions_are_not_shared(@config)
   var orders = List<Order>()
   for at, ids in shelves.needed_longer(@config.titles, libraries, today) {
     for change in libraries[at].renewals(ids, today) {
@@ -81,6 +82,7 @@ fn Round.next_step(edit self, today: Day) -> List<Order> {
   renewals = @renewals(libraries, today)
   if not renewals.is_empty() { return renewals }
 
+  proof editions_are_not_shared(@config)
   all_shelves = shelves.gather(@config.titles, libraries, today, :after_renewing)
   cancellations = all_shelves.flat_map(shelf => @cancellations(shelf, libraries, today))
   cancellations + @requests(all_shelves, libraries, today)
@@ -104,6 +106,7 @@ pub fn run(folder: Path, config: Config, local: Zone) -> Report {
     })
   }
 
+  proof editions_are_not_shared(config)
   Report {
     list: errands.list(config.titles, round.libraries(), today_in(local), config.notice_days),
     went_well: round.visits.all(visit => visit.went_well()),

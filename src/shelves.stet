@@ -3,7 +3,7 @@ import ./accounts { Request }
 import ./calendar { Day }
 import ./lending { Loan }
 import ./libraries { Library }
-import ./titles { Title, missing_on }
+import ./titles { Title, missing_on, share_no_edition }
 
 // A copy whose last day is today can be counted on only until its renewal has been tried.
 pub type Stage = before_renewing | after_renewing
@@ -40,36 +40,317 @@ pub fn Shelf.shortage(self, today: Day) -> Size {
   @title.shortage(@last_days(), today, @title.last_day() else today)
 }
 
-// Returns a shelf for each title. Other books are left out.
-pub fn gather(titles: [Title], libraries: [Library], today: Day, stage: Stage) -> List<Shelf> {
-  var shelves = titles.map(title => Shelf { title }), shelf_of = Map<Text, Size>()
-  for at, title in titles {
-    for edition in title.editions { shelf_of[edition] = at }
+// Copies that we can't see today are no reason to let others lapse.
+pub spec fn Stage.counts(self, library: Library) -> Bool {
+  self is :after_renewing or library.is_current
+}
+
+// A title's loans at the first `count` libraries, each with its library's position.
+pub spec fn loans_of(
+  title: Title,
+  libraries: [Library],
+  stage: Stage,
+  count: Int,
+) -> [(Int, Loan)] {
+  decreases max(count, 0)
+  claim every pair in result {
+    0 <= pair.0 < min(count, libraries.size)
+      and libraries[pair.0].memory.loans().has(pair.1)
+      and title.editions.has(pair.1.edition)
   }
 
-  for position, library in libraries {
-    // Copies that we can't see today are no reason to let others lapse.
-    if stage is :before_renewing and not library.is_current { continue }
-    for loan in library.memory.loans() {
-      edit shelf = shelves[shelf_of.get(loan.edition) else continue]
-      horizon = shelf.title.last_day() else today
-      shelf.copies.push(project(library, position, loan, today, horizon, stage))
-    }
-
-    for request in library.memory.requests() {
-      edit shelf = shelves[shelf_of.get(request.edition) else continue]
-      shelf.requests.push(OpenRequest { library: position, request })
-    }
-
-    for change in library.memory.unchecked {
-      if change is :request(edition) and shelf_of.get(edition) is some(at) {
-        shelves[at].unchecked_requests += 1
+  claim every at, library in libraries {
+    every loan in library.memory.loans() {
+      if at < count <= libraries.size
+          and stage.counts(library)
+          and title.editions.has(loan.edition) {
+        result.has((at, loan))
       }
     }
   }
 
-  for edit shelf in shelves { shelf.mark_needed(today) }
+  library = libraries.get(count - 1) else return []
+  earlier = loans_of(title, libraries, stage, count - 1)
+  if not stage.counts(library) { return earlier }
+  earlier + library.memory.loans()
+    .filter(loan => title.editions.has(loan.edition))
+    .map(loan => (count - 1, loan))
+}
+
+// How many requests for a title are in a library's account, or have been sent since it was read.
+pub spec fn requests_at(library: Library, title: Title) -> Int {
+  library.memory.requests().count(request => title.editions.has(request.edition))
+    + library.memory.unchecked.count(
+      change => change is :request(edition) and title.editions.has(edition)
+    )
+}
+
+pub spec fn requests_for(title: Title, libraries: [Library], stage: Stage) -> Int {
+  libraries.sum(library => if stage.counts(library) { requests_at(library, title) } else { 0 })
+}
+
+// The shelf has each of its title's loans once, and no others.
+pub spec fn Shelf.has_its_loans(self, libraries: [Library], stage: Stage) -> Bool {
+  is_permutation(@loans(), loans_of(@title, libraries, stage, libraries.size))
+}
+
+pub spec fn Shelf.loans(self) -> [(Int, Loan)] {
+  @copies.map(held => (Int(held.library), held.loan))
+}
+
+pub spec fn Shelf.is_projected(self, libraries: [Library], today: Day, stage: Stage) -> Bool {
+  every held in @copies {
+    libraries.get(held.library) is some(library)
+      and held.is_projected(library, today, @title.last_day() else today, stage)
+  }
+}
+
+pub spec fn Shelf.has_real_requests(self, libraries: [Library]) -> Bool {
+  every open in @requests {
+    libraries.get(open.library) is some(library)
+      and library.memory.requests().has(open.request)
+      and @title.editions.has(open.request.edition)
+  }
+}
+
+// Returns a shelf for each title. Other books are left out.
+pub fn gather(titles: [Title], libraries: [Library], today: Day, stage: Stage) -> List<Shelf> {
+  proved require share_no_edition(titles)
+  claim are_for(result, titles)
+  claim every shelf in result { shelf.has_its_loans(libraries, stage) }
+  claim every shelf in result { shelf.is_projected(libraries, today, stage) }
+  claim every shelf in result {
+    shelf.is_marked(today) and shelf.can_do_without_spares(today)
+  }
+
+  claim every shelf in result { shelf.has_real_requests(libraries) }
+  claim every shelf in result {
+    shelf.open_requests() == requests_for(shelf.title, libraries, stage)
+  }
+
+  shelf_of = positions_by_edition(titles)
+  var shelves = titles.map(title => Shelf { title })
+  for position, library in libraries {
+    invariant are_for(shelves, titles)
+    invariant every shelf in shelves {
+      shelf.loans() == loans_of(shelf.title, libraries, stage, position)
+    }
+
+    invariant every shelf in shelves { shelf.is_projected(libraries, today, stage) }
+    invariant every shelf in shelves { shelf.has_real_requests(libraries) }
+    invariant every shelf in shelves {
+      shelf.open_requests() == requests_for(shelf.title, libraries[..position], stage)
+    }
+
+    if stage is :before_renewing and not library.is_current { continue }
+    add_loans(edit shelves, shelf_of, libraries, position, today, stage)
+    add_requests(edit shelves, shelf_of, libraries, position)
+  }
+
+  for edit shelf in shelves {
+    invariant every each in shelves { each.has_its_loans(libraries, stage) }
+    invariant every each in shelves { each.is_projected(libraries, today, stage) }
+
+    spec was = shelf
+    shelf.mark_needed(today)
+    proof marking_keeps_the_loans(shelf, was, libraries, today, stage)
+  }
+
   shelves
+}
+
+proof fn marking_keeps_the_loans(
+  shelf: Shelf,
+  was: Shelf,
+  libraries: [Library],
+  today: Day,
+  stage: Stage,
+) {
+  require shelf.title == was.title
+  require is_permutation(
+    shelf.copies.map(held => held.unmarked()),
+    was.copies.map(held => held.unmarked()),
+  )
+  require was.has_its_loans(libraries, stage) and was.is_projected(libraries, today, stage)
+  claim shelf.has_its_loans(libraries, stage)
+  claim shelf.is_projected(libraries, today, stage)
+
+  now = shelf.copies.map(held => held.unmarked())
+  before = was.copies.map(held => held.unmarked())
+  permutation_map(now, before, held => (Int(held.library), held.loan))
+  prove shelf.loans() == now.map(held => (Int(held.library), held.loan))
+  prove was.loans() == before.map(held => (Int(held.library), held.loan))
+  permutation_transitive(
+    shelf.loans(),
+    was.loans(),
+    loans_of(was.title, libraries, stage, libraries.size),
+  )
+  prove every held in shelf.copies { before.has(held.unmarked()) }
+  prove every held in shelf.copies {
+    any other in was.copies { other.unmarked() == held.unmarked() }
+  }
+}
+
+pub spec fn are_for(shelves: [Shelf], titles: [Title]) -> Bool {
+  shelves.size == titles.size and every at, shelf in shelves { shelf.title == titles[at] }
+}
+
+spec fn is_index(shelf_of: Map<Text, Size>, at: Int, title: Title) -> Bool {
+  every edition: Text {
+    (shelf_of.get(edition) is some(found) and found == at) == title.editions.has(edition)
+  }
+}
+
+fn positions_by_edition(titles: [Title]) -> Map<Text, Size> {
+  proved require share_no_edition(titles)
+  claim every at, title in titles { is_index(result, at, title) }
+
+  var positions = Map<Text, Size>()
+  for at, title in titles {
+    invariant every edition, found in positions {
+      found < at and titles[found].editions.has(edition)
+    }
+
+    invariant every i in 0..at {
+      every edition in titles[i].editions { positions.has(edition) }
+    }
+
+    for done, edition in title.editions {
+      invariant every known, found in positions {
+        found <= at and titles[found].editions.has(known)
+      }
+
+      invariant every i in 0..at {
+        every known in titles[i].editions { positions.has(known) }
+      }
+
+      invariant every known in title.editions[..done] { positions.has(known) }
+
+      positions[edition] = at
+    }
+  }
+
+  positions
+}
+
+fn add_loans(
+  edit shelves: [Shelf],
+  shelf_of: Map<Text, Size>,
+  libraries: [Library],
+  position: Size,
+  today: Day,
+  stage: Stage,
+) {
+  require position < libraries.size
+  proved require every at, shelf in shelves { is_index(shelf_of, at, shelf.title) }
+  proved require every shelf in shelves { shelf.is_projected(libraries, today, stage) }
+  claim every shelf in shelves { shelf.is_projected(libraries, today, stage) }
+  claim every at, shelf in shelves {
+    gained_loans(shelf, (old shelves)[at], position, libraries[position].memory.loans())
+  }
+
+  library = libraries[position]
+  loans = library.memory.loans()
+  for done, loan in loans {
+    invariant every shelf in shelves { shelf.is_projected(libraries, today, stage) }
+    invariant every at, shelf in shelves {
+      gained_loans(shelf, (old shelves)[at], position, loans[..done])
+    }
+
+    edit shelf = shelves[shelf_of.get(loan.edition) else continue]
+    horizon = shelf.title.last_day() else today
+    shelf.copies.push(project(library, position, loan, today, horizon, stage))
+  }
+}
+
+spec fn gained_loans(shelf: Shelf, was: Shelf, position: Int, loans: [Loan]) -> Bool {
+  shelf == Shelf { ..was, copies: shelf.copies }
+    and shelf.loans()
+      == was.loans()
+        + loans.filter(loan => was.title.editions.has(loan.edition)).map(loan => (position, loan))
+}
+
+fn add_requests(
+  edit shelves: [Shelf],
+  shelf_of: Map<Text, Size>,
+  libraries: [Library],
+  position: Size,
+) {
+  require position < libraries.size
+  proved require every at, shelf in shelves { is_index(shelf_of, at, shelf.title) }
+  proved require every shelf in shelves { shelf.has_real_requests(libraries) }
+  claim every shelf in shelves { shelf.has_real_requests(libraries) }
+  claim every at, was in old shelves {
+    gained_requests(shelves[at], was, requests_at(libraries[position], was.title))
+  }
+
+  requests = libraries[position].memory.requests()
+  for done, request in requests {
+    invariant every shelf in shelves { shelf.has_real_requests(libraries) }
+    invariant every at, was in old shelves {
+      gained_requests(
+        shelves[at],
+        was,
+        requests[..done].count(each => was.title.editions.has(each.edition)),
+      )
+    }
+
+    edit shelf = shelves[shelf_of.get(request.edition) else continue]
+    shelf.requests.push(OpenRequest { library: position, request })
+  }
+
+  spec listed = shelves
+  unchecked = libraries[position].memory.unchecked
+  for done, change in unchecked {
+    invariant every shelf in shelves { shelf.has_real_requests(libraries) }
+    invariant every at, was in listed {
+      gained_requests(
+        shelves[at],
+        was,
+        unchecked[..done].count(each => each is :request(sent) and was.title.editions.has(sent)),
+      )
+    }
+
+    if change is :request(edition) and shelf_of.get(edition) is some(at) {
+      shelves[at].unchecked_requests += 1
+    }
+  }
+}
+
+spec fn gained_requests(shelf: Shelf, was: Shelf, count: Int) -> Bool {
+  shelf.title == was.title
+    and shelf.copies == was.copies
+    and shelf.open_requests() == was.open_requests() + count
+}
+
+// Whether a copy's days are those that its library's rules give.
+pub spec fn BorrowedCopy.is_projected(
+  self,
+  library: Library,
+  today: Day,
+  horizon: Day,
+  stage: Stage,
+) -> Bool {
+  claim if result {
+    @kept_until <= @best_until
+      and library.policy.calendar.is_last_open_by(@return_by, @loan.due_day())
+  }
+
+  policy = library.policy
+  setback = library.memory.setback(@loan)
+  unrenewed = min(@return_by, horizon)
+  final_due = policy.due_on(horizon, @loan.due_day(), @loan.renewals_used, today)
+  has_time = @return_by > today or (@return_by == today and stage is :before_renewing)
+  is_best_right = if not @loan.renewable or setback is some(:no_gain) {
+    @best_until == unrenewed
+  } else {
+    @return_by < today or policy.is_last_day(@best_until, final_due, horizon)
+  }
+
+  policy.calendar.is_last_open_by(@return_by, @loan.due_day())
+    and unrenewed <= @best_until <= horizon
+    and is_best_right
+    and @kept_until == if has_time and setback is none { @best_until } else { unrenewed }
 }
 
 fn project(
@@ -80,6 +361,9 @@ fn project(
   horizon: Day,
   stage: Stage,
 ) -> BorrowedCopy {
+  claim result.library == position and result.loan == loan
+  claim result.is_projected(library, today, horizon, stage)
+
   return_by = library.policy.return_by(loan.due_day())
   unrenewed = min(return_by, horizon)
   best_until = if library.is_worth_asking(loan) {
@@ -197,6 +481,9 @@ fn Shelf.mark_needed(edit self, today: Day) {
 
 // For each library, the ids of the loans that a group needs beyond their due dates.
 pub fn needed_longer(titles: [Title], libraries: [Library], today: Day) -> List<Set<Text>> {
+  proved require share_no_edition(titles)
+  claim result.size == libraries.size
+
   var ids = libraries.map(_ => Set<Text>())
   for shelf in gather(titles, libraries, today, :before_renewing) {
     for held in shelf.copies {

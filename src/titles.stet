@@ -18,6 +18,15 @@ pub type Editions = List<Text> where not it.is_empty(), "needs at least one edit
 pub data Title { name: Name, editions: Editions, groups: List<Group> }
 pub Title is Json { name as "title" }
 
+// No edition belongs to two titles.
+pub spec fn share_no_edition(titles: [Title]) -> Bool {
+  every at, title in titles {
+    every earlier in 0..at {
+      every edition in title.editions { not titles[earlier].editions.has(edition) }
+    }
+  }
+}
+
 // How many copies the groups need on a day.
 fn Title.demand(self, day: Day) -> Int {
   @groups.sum(group => if group.first_day() <= day <= group.last_day() { group.copies } else { 0 })
