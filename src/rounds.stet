@@ -11,6 +11,7 @@ import ./libraries { Library }
 import ./memory { Memory }
 import ./replacements { Offer }
 import ./shelves { Shelf }
+import ./titles { share_no_edition }
 import ./visits { Visit }
 
 type Round { config: read Config, visits: List<Visit> }
@@ -26,15 +27,49 @@ fn today_in(local: Zone) -> Day { local.to_local(Clock.now()).date.day_number() 
 fn Round.libraries(self) -> List<Library> { @visits.map(visit => visit.desk.library) }
 
 fn Round.renewals(self, libraries: [Library], today: Day) -> List<Order> {
-  proof editions_are_not_shared(@config)
-  var orders = List<Order>()
-  for at, ids in shelves.needed_longer(@config.titles, libraries, today) {
-    for change in libraries[at].renewals(ids, today) {
-      if @visits[at].may_try(change) { orders.push(Order { library: at, change }) }
+  proved require share_no_edition(@config.titles) and libraries.size == @visits.size
+
+  // Each library gets its own renewals, once each, apart from those that this round is done with.
+  claim result.all_distinct(order => order)
+  claim if shelves.needed_longer(@config.titles, libraries, today) returns needed {
+    every order: Order {
+      result.has(order)
+        == (order.library < libraries.size
+          and @is_renewal(order, libraries[order.library], needed[order.library], today))
     }
   }
 
+  var orders = List<Order>()
+  needed_ids = shelves.needed_longer(@config.titles, libraries, today)
+  for at, ids in needed_ids {
+    invariant orders.all_distinct(order => order)
+    invariant every order: Order {
+      orders.has(order)
+        == (order.library < at
+          and @is_renewal(order, libraries[order.library], needed_ids[order.library], today))
+    }
+
+    changes = libraries[at].renewals(ids, today).filter(change => @visits[at].may_try(change))
+    orders.append(changes.map(change => Order { library: at, change }))
+  }
+
   orders
+}
+
+spec fn Round.is_renewal(
+  self,
+  order: Order,
+  library: Library,
+  needed: Set<Text>,
+  today: Day,
+) -> Bool {
+  @visits.get(order.library) is some(visit)
+    and visit.may_try(order.change)
+    and any loan in library.memory.loans() {
+      order.change == :renew(loan.id)
+        and needed.has(loan.id)
+        and library.is_ready_to_renew(loan, today)
+    }
 }
 
 fn Round.cancellations(self, shelf: Shelf, libraries: [Library], today: Day) -> List<Order> {
@@ -78,11 +113,11 @@ fn Round.requests(
 
 // Renewals come first, since their outcomes decide the shortages.
 fn Round.next_step(edit self, today: Day) -> List<Order> {
+  proof editions_are_not_shared(@config)
   libraries = @libraries()
   renewals = @renewals(libraries, today)
   if not renewals.is_empty() { return renewals }
 
-  proof editions_are_not_shared(@config)
   all_shelves = shelves.gather(@config.titles, libraries, today, :after_renewing)
   cancellations = all_shelves.flat_map(shelf => @cancellations(shelf, libraries, today))
   cancellations + @requests(all_shelves, libraries, today)

@@ -416,6 +416,18 @@ pub spec fn Shelf.can_do_without_spares(self, today: Day) -> Bool {
   }
 }
 
+// A copy isn't spare on a day that it could cover and all the others can't, even if it's in doubt.
+pub proof fn last_resort_is_needed(shelf: Shelf, today: Day, at: Size, day: Day) {
+  require shelf.is_marked(today) and at < shelf.copies.size
+  require today <= day <= shelf.copies[at].best_until
+  require missing_with(shelf.title, shelf.copies.without(at), day) > 0
+  claim shelf.copies[at].is_needed_on(day)
+
+  kept = shelf.copies.map(held => held.kept_until)
+  prove shelf.copies.without(at).map(held => held.kept_until) == kept[..at] + kept[at + 1..]
+  prove missing_on(shelf.title, kept[..at], day) > 0
+}
+
 proof fn spares_are_not_missed(shelf: Shelf, today: Day, day: Day, count: Int) {
   require shelf.is_marked(today) and day >= today and 0 <= count <= shelf.copies.size
   require every held in shelf.copies { held.kept_until <= held.best_until }
@@ -483,13 +495,41 @@ fn Shelf.mark_needed(edit self, today: Day) {
 pub fn needed_longer(titles: [Title], libraries: [Library], today: Day) -> List<Set<Text>> {
   proved require share_no_edition(titles)
   claim result.size == libraries.size
+  claim if gather(titles, libraries, today, :before_renewing) returns all_shelves {
+    every at, needed in result {
+      every id: Text {
+        needed.has(id) == any shelf in all_shelves { has_needed(shelf.copies, at, id) }
+      }
+    }
+  }
 
   var ids = libraries.map(_ => Set<Text>())
-  for shelf in gather(titles, libraries, today, :before_renewing) {
-    for held in shelf.copies {
+  shelves = gather(titles, libraries, today, :before_renewing)
+  for done, shelf in shelves {
+    invariant every at, needed in ids {
+      every id: Text {
+        needed.has(id) == any earlier in shelves[..done] { has_needed(earlier.copies, at, id) }
+      }
+    }
+
+    spec before = ids
+    for seen, held in shelf.copies {
+      invariant every at, needed in ids {
+        every id: Text {
+          needed.has(id) == (before[at].has(id) or has_needed(shelf.copies[..seen], at, id))
+        }
+      }
+
       if held.is_needed_longer() { ids[held.library].add(held.loan.id) }
     }
   }
 
   ids
+}
+
+// Whether this loan is among the copies, and is needed on the day after its last.
+pub spec fn has_needed(copies: [BorrowedCopy], library: Int, id: Text) -> Bool {
+  any held in copies {
+    held.library == library and held.loan.id == id and held.is_needed_on(held.return_by + 1)
+  }
 }

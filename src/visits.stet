@@ -14,6 +14,9 @@ pub type Visit {
 }
 
 pub fn Visit.begin(take desk: Desk) -> Visit {
+  // Once the account has been read, every change gets a try.
+  claim every change: Change { result.may_try(change) == result.desk.library.is_current }
+
   desk.open() catch e {
     Log.line("{desk.library.name}: can't check the account: {e}")
   }
