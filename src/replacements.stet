@@ -16,21 +16,82 @@ pub data Offer { source: Source, available: Size }
 // near. Half its life is the limit, or each replacement would need replacing as soon as it came.
 fn horizon_for(lasts_until: Day, reading_ends: Day, today: Day, lead_days: Days) -> Day {
   claim if lasts_until >= today { result <= lasts_until }
+  claim if lasts_until >= reading_ends { result == reading_ends }
+  claim every day in today..=min(today + lead_days, reading_ends) {
+    if lasts_until - day >= day - today { day <= result }
+  }
 
   if lasts_until >= reading_ends { return reading_ends }
   today + min(lead_days, (lasts_until - today) / 2)
 }
 
+// Whether a library's copy of an edition would cover a day that the open requests don't.
+pub spec fn would_help(source: Source, shelf: Shelf, library: Library, today: Day) -> Bool {
+  library.is_current
+    and shelf.title.editions.has(source.edition)
+    and source.lasts_until > today
+    and (any day in today..=source.horizon {
+      missing_on(shelf.title, shelf.last_days(), day) > shelf.open_requests()
+    })
+    and every held in shelf.copies {
+      held.kept_until >= source.horizon
+        or held.library != source.library
+        or held.loan.edition != source.edition
+    }
+}
+
+// Whether a source's days are those of a copy that's borrowed from this library today.
+spec fn is_timed(
+  source: Source,
+  library: Library,
+  reading_ends: Day,
+  today: Day,
+  lead_days: Days,
+) -> Bool {
+  source.lasts_until == library.policy.keep_new_copy_until(today, reading_ends)
+    and source.horizon == horizon_for(source.lasts_until, reading_ends, today, lead_days)
+}
+
 // The sources that are worth asking about today, with the best first.
 pub fn sources(shelf: Shelf, libraries: [Library], today: Day, lead_days: Days) -> List<Source> {
+  // They're all the sources that would help a group that's reading or about to, and no others.
+  claim every source: Source {
+    result.has(source)
+      == ((every library in libraries { library.memory.account is not none })
+        and shelf.title.last_day_of_groups_started_by(today + lead_days) is some(ends)
+        and libraries.get(source.library) is some(library)
+        and is_timed(source, library, ends, today, lead_days)
+        and would_help(source, shelf, library, today))
+  }
+
+  claim every at in 1..result.size { result[at - 1].lasts_until >= result[at].lasts_until }
+
   // An account that has never been read may have any number of copies and requests.
   if libraries.any(library => library.memory.account is none) { return [] }
   reading_ends = shelf.title.last_day_of_groups_started_by(today + lead_days) else return []
   kept = shelf.last_days()
 
   var found = List<Source>()
-  for edition in shelf.title.editions {
+  for done, edition in shelf.title.editions {
+    invariant every each: Source {
+      found.has(each)
+        == (shelf.title.editions[..done].has(each.edition)
+          and libraries.get(each.library) is some(from)
+          and is_timed(each, from, reading_ends, today, lead_days)
+          and would_help(each, shelf, from, today))
+    }
+
+    spec earlier = found
     for position, library in libraries {
+      invariant every each: Source {
+        found.has(each)
+          == (earlier.has(each)
+            or (each.edition == edition
+              and each.library < position
+              and is_timed(each, libraries[each.library], reading_ends, today, lead_days)
+              and would_help(each, shelf, libraries[each.library], today)))
+      }
+
       lasts_until = library.policy.keep_new_copy_until(today, reading_ends)
       if not library.is_current or lasts_until <= today { continue }
       horizon = horizon_for(lasts_until, reading_ends, today, lead_days)
@@ -70,6 +131,15 @@ pub fn requests(shelf: Shelf, offers: [Offer], today: Day) -> List<Order> {
     }
   }
 
+  // Each is for an edition that its library has offered.
+  claim every order in result {
+    any offer in offers {
+      offer.available > 0
+        and order.library == offer.source.library
+        and order.change == :request(offer.source.edition)
+    }
+  }
+
   var orders = List<Order>()
   for offer in offers {
     shortage = shelf.title.shortage(shelf.last_days(), today, offer.source.horizon)
@@ -86,6 +156,9 @@ pub fn requests(shelf: Shelf, offers: [Offer], today: Day) -> List<Order> {
 // have arrived go last.
 pub fn cancellations(shelf: Shelf, cancelable: [OpenRequest], today: Day) -> List<Order> {
   claim result.size == min(max(shelf.open_requests() - shelf.shortage(today), 0), cancelable.size)
+  claim every order in result {
+    any open in cancelable { cancels(order, open) }
+  }
 
   excess = max(shelf.open_requests() - shelf.shortage(today), 0)
   cancelable
@@ -98,9 +171,23 @@ pub fn cancellations(shelf: Shelf, cancelable: [OpenRequest], today: Day) -> Lis
 // that it was collected, if it were lent at all, and its request keeps one from being made
 // elsewhere.
 pub fn cancel_stranded(cancelable: [OpenRequest], libraries: [Library], today: Day) -> List<Order> {
+  claim every order in result {
+    any open in cancelable {
+      cancels(order, open) and not libraries[open.library].policy.can_lend(today)
+    }
+  }
+
+  claim every open in cancelable {
+    libraries[open.library].policy.can_lend(today) or any order in result { cancels(order, open) }
+  }
+
   cancelable
     .filter(open => not libraries[open.library].policy.can_lend(today))
     .map(open => cancellation(open))
+}
+
+spec fn cancels(order: Order, open: OpenRequest) -> Bool {
+  order.library == open.library and order.change is :cancel(id) and id == open.request.id
 }
 
 fn cancellation(open: OpenRequest) -> Order {

@@ -37,6 +37,14 @@ pub fn Shelf.last_days(self) -> List<Day> { @copies.map(held => held.kept_until)
 
 // The title's projected shortage: the most copies that it lacks on any day from today on.
 pub fn Shelf.shortage(self, today: Day) -> Size {
+  claim every day: Day {
+    if day >= today { missing_on(@title, @last_days(), day) <= result }
+  }
+
+  claim result == 0 or any day: Day {
+    day >= today and missing_on(@title, @last_days(), day) == result
+  }
+
   @title.shortage(@last_days(), today, @title.last_day() else today)
 }
 

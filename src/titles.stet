@@ -120,6 +120,14 @@ pub fn Title.last_day(self) -> Day? {
 
 // The same, among the groups that have started by this day.
 pub fn Title.last_day_of_groups_started_by(self, day: Day) -> Day? {
+  claim every group in @groups {
+    if group.first_day() <= day { result is some(last) and group.last_day() <= last }
+  }
+
+  claim if result is some(last) {
+    any group in @groups { group.first_day() <= day and group.last_day() == last }
+  }
+
   @groups.filter(group => group.first_day() <= day).map(group => group.last_day()).max()
 }
 
