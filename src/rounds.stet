@@ -9,9 +9,9 @@ import ./desks { Desk }
 import ./errands
 import ./libraries { Library }
 import ./memory { Memory }
-import ./replacements { Offer }
+import ./replacements { Offer, Source }
 import ./shelves { Shelf }
-import ./titles { share_no_edition }
+import ./titles { Title, missing_on, share_no_edition }
 import ./visits { Visit }
 
 type Round { config: read Config, visits: List<Visit> }
@@ -81,12 +81,51 @@ fn Round.cancellations(self, shelf: Shelf, libraries: [Library], today: Day) -> 
   if stranded.is_empty() { replacements.cancellations(shelf, cancelable, today) } else { stranded }
 }
 
+spec fn new_requests(orders: [Order], title: Title) -> Int {
+  orders.count(order => order.change is :request(edition) and title.editions.has(edition))
+}
+
+// With these orders, no more requests are open than the groups will lack on some day to come.
+spec fn are_within_shortage(orders: [Order], shelf: Shelf, today: Day) -> Bool {
+  added = new_requests(orders, shelf.title)
+  added == 0 or any day: Day {
+    day >= today
+      and shelf.open_requests() + added <= missing_on(shelf.title, shelf.last_days(), day)
+  }
+}
+
+// With these orders, each day up to the offer's horizon has the requests that it lacks, or at least
+// as many as were offered.
+spec fn take_up(orders: [Order], offer: Offer, shelf: Shelf, today: Day) -> Bool {
+  every day in today..=offer.source.horizon {
+    min(missing_on(shelf.title, shelf.last_days(), day), offer.available)
+      <= shelf.open_requests() + new_requests(orders, shelf.title)
+  }
+}
+
+fn Round.offer(self, source: Source) -> Offer {
+  Offer { source, available: @visits[source.library].stock_of(source.edition) }
+}
+
 fn Round.requests(
   edit self,
   all_shelves: [Shelf],
   libraries: [Library],
   today: Day,
 ) -> List<Order> {
+  proved require shelves.are_for(all_shelves, @config.titles) and share_no_edition(@config.titles)
+  claim every order in result { order.change is :request(_) }
+  claim every shelf in all_shelves { are_within_shortage(result, shelf, today) }
+
+  // No source is passed over, unless this round is done with it.
+  claim every shelf in all_shelves {
+    every source in replacements.sources(shelf, libraries, today, @config.lead_days) {
+      if (old @visits)[source.library].may_try(:request(source.edition)) {
+        take_up(result, @offer(source), shelf, today)
+      }
+    }
+  }
+
   sources = all_shelves.map(shelf => {
     replacements.sources(shelf, libraries, today, @config.lead_days)
       .filter(source => @visits[source.library].may_try(:request(source.edition)))
@@ -99,13 +138,42 @@ fn Round.requests(
 
   tasks.each(edit @visits, (at, visit) => visit.look_up(editions[at]))
 
+  offers = sources.map(of_title => of_title.map(source => @offer(source)))
+  requests_for_all(all_shelves, offers, today)
+}
+
+// `offers` has a list for each shelf.
+fn requests_for_all(all_shelves: [Shelf], offers: [List<Offer>], today: Day) -> List<Order> {
+  proved require offers.size == all_shelves.size
+  proved require every at, of_title in offers {
+    every offer in of_title {
+      every other, shelf in all_shelves {
+        shelf.title.editions.has(offer.source.edition) == (other == at)
+      }
+    }
+  }
+
+  claim every order in result { order.change is :request(_) }
+  claim every shelf in all_shelves { are_within_shortage(result, shelf, today) }
+  claim every at, shelf in all_shelves {
+    every offer in offers[at] { take_up(result, offer, shelf, today) }
+  }
+
   var orders = List<Order>()
   for at, shelf in all_shelves {
-    offers = sources[at].map(source => {
-      Offer { source, available: @visits[source.library].stock_of(source.edition) }
-    })
+    invariant every order in orders { order.change is :request(_) }
+    invariant every i in at..all_shelves.size { new_requests(orders, all_shelves[i].title) == 0 }
+    invariant every i in 0..at { are_within_shortage(orders, all_shelves[i], today) }
+    invariant every i in 0..at {
+      every offer in offers[i] { take_up(orders, offer, all_shelves[i], today) }
+    }
 
-    orders.append(replacements.requests(shelf, offers, today))
+    added = replacements.requests(shelf, offers[at], today)
+    prove every i, other in all_shelves {
+      new_requests(added, other.title) == if i == at { added.size } else { 0 }
+    }
+
+    orders.append(added)
   }
 
   orders
@@ -113,6 +181,23 @@ fn Round.requests(
 
 // Renewals come first, since their outcomes decide the shortages.
 fn Round.next_step(edit self, today: Day) -> List<Order> {
+  claim if (old self).renewals((old self).libraries(), today) returns due {
+    if due.is_empty() {
+      every order in result { order.change is not :renew(_) }
+    } else {
+      result == due
+    }
+  }
+
+  claim if shelves.gather(
+    @config.titles,
+    (old self).libraries(),
+    today,
+    :after_renewing,
+  ) returns gathered {
+    every shelf in gathered { are_within_shortage(result, shelf, today) }
+  }
+
   proof editions_are_not_shared(@config)
   libraries = @libraries()
   renewals = @renewals(libraries, today)
@@ -120,6 +205,8 @@ fn Round.next_step(edit self, today: Day) -> List<Order> {
 
   all_shelves = shelves.gather(@config.titles, libraries, today, :after_renewing)
   cancellations = all_shelves.flat_map(shelf => @cancellations(shelf, libraries, today))
+  prove every order in cancellations { order.change is :cancel(_) }
+  prove every shelf in all_shelves { new_requests(cancellations, shelf.title) == 0 }
   cancellations + @requests(all_shelves, libraries, today)
 }
 
