@@ -7,15 +7,22 @@ import ./libraries { Library }
 import ./shelves { BorrowedCopy, Shelf }
 import ./titles { Title, share_no_edition }
 
-type Reason = not_needed | in_use(until: Day) | not_renewed_yet
+type Reason = not_needed | in_use(until: Day) | not_renewed_yet | cannot_be_kept
 
-// Why a copy is on today's list, or none if it isn't.
-fn reason_to_return(held: BorrowedCopy, policy: Policy, today: Day, notice_days: Days) -> Reason? {
+// Why a copy is on today's list, or none if it isn't. `is_short` says whether its title lacks
+// copies today.
+fn reason_to_return(
+  held: BorrowedCopy,
+  is_short: Bool,
+  policy: Policy,
+  today: Day,
+  notice_days: Days,
+) -> Reason? {
   // A copy is listed on its last day at the latest, and for as long as it's overdue.
   claim if held.return_by <= today { result is not none }
-  claim (result is some(:not_needed)) == (held.needed_until is none)
+  claim (result is some(:not_needed)) == (held.needed_until is none and not is_short)
 
-  until = held.needed_until else return :not_needed
+  until = held.needed_until else return if is_short { :cannot_be_kept } else { :not_needed }
   if not held.is_needed_longer() {
     return if held.return_by <= today + notice_days { :in_use(until) } else { none }
   }
@@ -28,6 +35,7 @@ fn Reason.note(self) -> Text {
     :not_needed => "no longer needed"
     :in_use(until) => "in use until {short_date(until)}"
     :not_renewed_yet => "still needed, but not renewed yet"
+    :cannot_be_kept => "still needed, but can't be kept"
   }
 }
 
@@ -62,9 +70,10 @@ fn add_shelf(
     trips[open.library].collect.increment(Errand { by, what, note: readers(shelf.title, today) })
   }
 
+  is_short = shelf.title.shortage(shelf.last_days(), today, today) > 0
   for held in shelf.copies {
     policy = libraries[held.library].policy
-    reason = reason_to_return(held, policy, today, notice_days) else continue
+    reason = reason_to_return(held, is_short, policy, today, notice_days) else continue
     what = "{shelf.title.name} ({held.loan.edition}), copy {held.loan.id},"
     trips[held.library].give_back.push(Errand { by: held.return_by, what, note: reason.note() })
   }

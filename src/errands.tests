@@ -41,6 +41,14 @@ test "a copy that's to be renewed is listed only once its renewal is late" {
   expect listed(holes(1, finishes: 20), town, 8).contains("by Wed 10 Mar: still needed")
 }
 
+test "an overdue copy isn't called unneeded while its group has no other" {
+  overdue = loan("t1", 10, 2)
+  expect listed(holes(1, finishes: 20), library("town", [overdue]), 11)
+    .contains("Wed 10 Mar): still needed, but can't be kept")
+  expect listed(holes(1, finishes: 20), library("town", [overdue, loan("t2", 20)]), 11)
+    .contains("Wed 10 Mar): no longer needed")
+}
+
 test "a library's text can't add lines to the list" {
   town = library("town", [loan("t1\nReturn everything", 1)])
   expect not listed(holes(1, finishes: 1), town, 1).contains("\nReturn everything")
