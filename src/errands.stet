@@ -9,6 +9,15 @@ import ./titles { Title, share_no_edition }
 
 type Reason = not_needed | in_use(until: Day) | not_renewed_yet | cannot_be_kept
 
+// A book's last day is within the notice, and a renewal couldn't wait any longer. That's so on its
+// last day at the latest, and for as long as it's overdue.
+spec fn is_near(last_day: Day, policy: Policy, today: Day, notice_days: Days) -> Bool {
+  claim if last_day <= today { result }
+
+  last_day <= today + notice_days
+    and policy.calendar.open_days_after(today, last_day) <= policy.retry_days
+}
+
 // Why a copy is on today's list, or none if it isn't. `is_short` says whether its title lacks
 // copies today.
 fn reason_to_return(
@@ -20,6 +29,7 @@ fn reason_to_return(
 ) -> Reason? {
   // A copy is listed on its last day at the latest, and for as long as it's overdue.
   claim if held.return_by <= today { result is not none }
+  claim if is_near(held.return_by, policy, today, notice_days) { result is not none }
   claim (result is some(:not_needed)) == (held.needed_until is none and not is_short)
 
   until = held.needed_until else return if is_short { :cannot_be_kept } else { :not_needed }
@@ -51,6 +61,35 @@ data Errand { by: Day, what: Text, note: Text }
 // What there is to do at one library. Copies that are collected together share a line.
 data Trip { collect: Map<Errand, Int> = Map(), give_back: List<Errand> = [] }
 
+// Whether an errand names this copy and this day.
+spec fn Errand.is_for(self, loan: Loan, last_day: Day) -> Bool {
+  @by == last_day and @what.ends_with(", copy {loan.id},")
+}
+
+spec fn Trip.takes_back(self, loan: Loan, last_day: Day) -> Bool {
+  any errand in @give_back { errand.is_for(loan, last_day) }
+}
+
+// The trip takes the loan back if its last day is near.
+spec fn Trip.covers(self, loan: Loan, policy: Policy, today: Day, notice_days: Days) -> Bool {
+  every last_day: Day {
+    if policy.calendar.is_last_open_by(last_day, loan.due_day())
+        and is_near(last_day, policy, today, notice_days) {
+      @takes_back(loan, last_day)
+    }
+  }
+}
+
+spec fn Trip.includes(self, earlier: Trip) -> Bool {
+  every errand in earlier.give_back { @give_back.has(errand) }
+}
+
+fn Trip.add_return(edit self, book: Str, loan: Loan, by: Day, note: Str) {
+  claim @includes(old self) and @takes_back(loan, by)
+
+  @give_back.push(Errand { by, what: "{book}, copy {loan.id},", note })
+}
+
 fn readers(title: Title, today: Day) -> Text {
   names = title.groups.filter(group => group.last_day() >= today).map(group => Text(group.name))
   if names.is_empty() { "no group is reading it" } else { "for {names.join(" and ")}" }
@@ -63,6 +102,13 @@ fn add_shelf(
   today: Day,
   notice_days: Days,
 ) {
+  proved require trips.size == libraries.size
+    and shelf.is_projected(libraries, today, :after_renewing)
+  claim every at, trip in trips { trip.includes((old trips)[at]) }
+  claim every held in shelf.copies {
+    trips[held.library].covers(held.loan, libraries[held.library].policy, today, notice_days)
+  }
+
   for open in shelf.requests {
     collect_by = open.request.collect_by else continue
     by = libraries[open.library].policy.calendar.open_on_or_before(collect_by.day_number())
@@ -71,11 +117,16 @@ fn add_shelf(
   }
 
   is_short = shelf.title.shortage(shelf.last_days(), today, today) > 0
-  for held in shelf.copies {
+  for done, held in shelf.copies {
+    invariant every at, trip in trips { trip.includes((old trips)[at]) }
+    invariant every each in shelf.copies[..done] {
+      trips[each.library].covers(each.loan, libraries[each.library].policy, today, notice_days)
+    }
+
     policy = libraries[held.library].policy
     reason = reason_to_return(held, is_short, policy, today, notice_days) else continue
-    what = "{shelf.title.name} ({held.loan.edition}), copy {held.loan.id},"
-    trips[held.library].give_back.push(Errand { by: held.return_by, what, note: reason.note() })
+    book = "{shelf.title.name} ({held.loan.edition})"
+    trips[held.library].add_return(book, held.loan, held.return_by, reason.note())
   }
 }
 
@@ -87,6 +138,11 @@ fn Trip.add_other_books(
   today: Day,
   notice_days: Days,
 ) {
+  claim @includes(old self)
+  claim every loan in library.memory.loans() {
+    known.has(loan.edition) or @covers(loan, library.policy, today, notice_days)
+  }
+
   note = "not one of the groups' books"
   for request in library.memory.requests() {
     if request.collect_by is some(date) and not known.has(request.edition) {
@@ -98,9 +154,70 @@ fn Trip.add_other_books(
   for loan in library.memory.loans() {
     by = library.policy.return_by(loan.due_day())
     if by <= today + notice_days and not known.has(loan.edition) {
-      @give_back.push(Errand { by, what: "{loan.edition}, copy {loan.id},", note })
+      @add_return(loan.edition, loan, by, note)
     }
   }
+}
+
+// Returns a trip for each library.
+fn plan_trips(
+  all_shelves: [Shelf],
+  libraries: [Library],
+  today: Day,
+  notice_days: Days,
+) -> List<Trip> {
+  proved require every shelf in all_shelves {
+    shelf.has_its_loans(libraries, :after_renewing)
+      and shelf.is_projected(libraries, today, :after_renewing)
+  }
+
+  // No loan is forgotten, whether or not it's one of the groups' books.
+  claim result.size == libraries.size
+  claim every at, library in libraries {
+    every loan in library.memory.loans() {
+      result[at].covers(loan, library.policy, today, notice_days)
+    }
+  }
+
+  var trips = libraries.map(_ => Trip {})
+  for done, shelf in all_shelves {
+    invariant trips.size == libraries.size
+    invariant every earlier in all_shelves[..done] {
+      every held in earlier.copies {
+        trips[held.library].covers(held.loan, libraries[held.library].policy, today, notice_days)
+      }
+    }
+
+    add_shelf(edit trips, shelf, libraries, today, notice_days)
+  }
+
+  known = Set.of(all_shelves.flat_map(shelf => shelf.title.editions))
+  prove every shelf in all_shelves {
+    every at, library in libraries {
+      every loan in library.memory.loans() {
+        if shelf.title.editions.has(loan.edition) {
+          any held in shelf.copies { held.library == at and held.loan == loan }
+        }
+      }
+    }
+  } by {
+    shelves.no_loan_is_missed(shelf, libraries, :after_renewing)
+  }
+
+  for at, library in libraries {
+    invariant trips.size == libraries.size
+    invariant every i, each in libraries {
+      every loan in each.memory.loans() {
+        if i < at or known.has(loan.edition) {
+          trips[i].covers(loan, each.policy, today, notice_days)
+        }
+      }
+    }
+
+    trips[at].add_other_books(library, known, today, notice_days)
+  }
+
+  trips
 }
 
 fn Trip.lines(self, library: Library, today: Day) -> List<Text> {
@@ -140,13 +257,9 @@ pub fn list(titles: [Title], libraries: [Library], today: Day, notice_days: Days
   proved require share_no_edition(titles)
 
   all_shelves = shelves.gather(titles, libraries, today, :after_renewing)
-  var trips = libraries.map(_ => Trip {})
-  for shelf in all_shelves { add_shelf(edit trips, shelf, libraries, today, notice_days) }
-
-  known = Set.of(titles.flat_map(title => title.editions))
+  trips = plan_trips(all_shelves, libraries, today, notice_days)
   var body = ""
   for at, library in libraries {
-    trips[at].add_other_books(library, known, today, notice_days)
     body.add(section("At {library.name}", trips[at].lines(library, today)))
   }
 

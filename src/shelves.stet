@@ -102,6 +102,21 @@ pub spec fn Shelf.has_its_loans(self, libraries: [Library], stage: Stage) -> Boo
   is_permutation(@loans(), loans_of(@title, libraries, stage, libraries.size))
 }
 
+pub proof fn no_loan_is_missed(shelf: Shelf, libraries: [Library], stage: Stage) {
+  require shelf.has_its_loans(libraries, stage)
+  claim every at, library in libraries {
+    every loan in library.memory.loans() {
+      if stage.counts(library) and shelf.title.editions.has(loan.edition) {
+        any held in shelf.copies { held.library == at and held.loan == loan }
+      }
+    }
+  }
+
+  prove every pair in loans_of(shelf.title, libraries, stage, libraries.size) {
+    shelf.loans().has(pair)
+  }
+}
+
 pub spec fn Shelf.loans(self) -> [(Int, Loan)] {
   @copies.map(held => (Int(held.library), held.loan))
 }
