@@ -220,7 +220,15 @@ fn plan_trips(
   trips
 }
 
+fn Errand.return_line(self, today: Day) -> Text {
+  claim result.starts_with("Return {@what} {deadline(@by, today)}")
+
+  "Return {@what} {deadline(@by, today)}: {@note}"
+}
+
 fn Trip.lines(self, library: Library, today: Day) -> List<Text> {
+  claim every errand in @give_back { result.has(errand.return_line(today)) }
+
   var lines = List<Text>()
   if not library.is_current {
     lines.push("The account couldn't be checked, so this may be out of date or incomplete.")
@@ -232,7 +240,7 @@ fn Trip.lines(self, library: Library, today: Day) -> List<Text> {
   }
 
   for errand in @give_back.sorted_by(errand => (errand.by, errand.what[..])) {
-    lines.push("Return {errand.what} {deadline(errand.by, today)}: {errand.note}")
+    lines.push(errand.return_line(today))
   }
 
   lines
@@ -244,26 +252,76 @@ fn shortage_line(shelf: Shelf, today: Day) -> Text? {
   "{shelf.title.name}: up to {copies} from {short_date(first_day)}, {shelf.open_requests()} requested"
 }
 
-fn section(heading: Str, lines: [Text]) -> Text {
-  if lines.is_empty() { return "" }
+// A library's text mustn't be able to add lines of its own, or to steer a terminal.
+fn indented(line: Str) -> Text {
+  claim result == "  {printf.replace_control_chars(line)}\n"
 
-  // A library's text mustn't be able to add lines of its own, or to steer a terminal.
+  "  {printf.replace_control_chars(line)}\n"
+}
+
+fn section(heading: Str, lines: [Text]) -> Text {
+  claim every line in lines { result.contains(indented(line)) }
+
+  if lines.is_empty() { return "" }
   var text = "\n{printf.replace_control_chars(heading)}\n"
-  for line in lines { text.add("  {printf.replace_control_chars(line)}\n") }
+  for done, line in lines {
+    invariant every earlier in lines[..done] { text.contains(indented(earlier)) }
+
+    append(edit text, indented(line))
+  }
+
   text
+}
+
+// This is Text.add, with what the proofs here need to know about it.
+fn append(edit text: Text, more: Str) {
+  claim text.contains(more)
+  claim every part: Text {
+    if (old text).contains(part) { text.contains(part) }
+  }
+
+  text.add(more)
+  prove appears_at(text, more, old text.size)
+  prove every part: Text {
+    every at in 0..=old text.size {
+      if appears_at(old text, part, at) { appears_at(text, part, at) }
+    }
+  }
+}
+
+fn Trip.text(self, library: Library, today: Day) -> Text {
+  claim every errand in @give_back { result.contains(indented(errand.return_line(today))) }
+
+  section("At {library.name}", @lines(library, today))
 }
 
 pub fn list(titles: [Title], libraries: [Library], today: Day, notice_days: Days) -> Text {
   proved require share_no_edition(titles)
 
-  all_shelves = shelves.gather(titles, libraries, today, :after_renewing)
-  trips = plan_trips(all_shelves, libraries, today, notice_days)
-  var body = ""
-  for at, library in libraries {
-    body.add(section("At {library.name}", trips[at].lines(library, today)))
+  // Each library has its part of the list, which asks for every loan whose last day is near.
+  claim every library in libraries {
+    any trip: Trip {
+      result.contains(trip.text(library, today)) and every loan in library.memory.loans() {
+        trip.covers(loan, library.policy, today, notice_days)
+      }
+    }
   }
 
-  if body.is_empty() { body = "\nThere's nothing to collect or return.\n" }
-  body.add(section("Running short", all_shelves.filter_map(shelf => shortage_line(shelf, today))))
-  "Library errands for {zone.format("%A %-d %B %Y", Moment.epoch() + 24h * today)}\n{body}"
+  all_shelves = shelves.gather(titles, libraries, today, :after_renewing)
+  trips = plan_trips(all_shelves, libraries, today, notice_days)
+  heading = "Library errands for {zone.format("%A %-d %B %Y", Moment.epoch() + 24h * today)}\n"
+  var text = heading
+  for at, library in libraries {
+    invariant every i in 0..at { text.contains(trips[i].text(libraries[i], today)) }
+
+    append(edit text, trips[at].text(library, today))
+  }
+
+  if text == heading {
+    append(edit text, "\nThere's nothing to collect or return.\n")
+  }
+
+  shortages = all_shelves.filter_map(shelf => shortage_line(shelf, today))
+  append(edit text, section("Running short", shortages))
+  text
 }
