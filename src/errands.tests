@@ -41,6 +41,12 @@ test "a copy that's to be renewed is listed only once its renewal is late" {
   expect listed(holes(1, finishes: 20), town, 8).contains("by Wed 10 Mar: still needed")
 }
 
+test "another book that has arrived is to be collected by an open day" {
+  var town = library("town", [], [Request { id: "r", edition: "atlas", collect_by: march_date(7) }])
+  town.policy.calendar = Calendar([:sunday], [])
+  expect listed(holes(1, finishes: 20), town, 1).contains("Collect 1 copy of atlas by Sat 6 Mar")
+}
+
 test "an overdue copy isn't called unneeded while its group has no other" {
   overdue = loan("t1", 10, 2)
   expect listed(holes(1, finishes: 20), library("town", [overdue]), 11)

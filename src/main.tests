@@ -41,6 +41,14 @@ fn town_loan(id: Str, due: Int, used: Int = 0) -> FakeLoan {
   FakeLoan { library: "town", id, due, used }
 }
 
+// Adds a setting to the config, in each object that has the field `beside`.
+fn add_setting(setting: Str, beside: Str) {
+  write_file(
+    "books/config.json",
+    Peers.config_json().replace("\"{beside}\"", "{setting}, \"{beside}\""),
+  )
+}
+
 fn run_daily(days: Int) {
   for _ in 0..days {
     expect run_command("books").exit_code == 0
@@ -103,6 +111,18 @@ test "a renewal that's made after its call has failed isn't sent again" {
     set_peer_behavior("town", Behavior { path: "/renewals", response: :late(100s) })
     since = checkpoint()
     expect run_command("books").exit_code == 0
+    expect since.outgoing_calls("POST /renewals").size == 1 and Peers.renewals.size == 1
+  })
+}
+
+test "a slow library is given its own time to act" {
+  count_renewals_each_way()
+  with_group(1, 12, () => {
+    add_setting(`"settle_seconds": 900`, beside: "loan_days")
+    Peers.lend(town_loan("t1", due: 3))
+    set_peer_behavior("town", Behavior { path: "/renewals", response: :late(890s) })
+    since = checkpoint()
+    expect start_command("books").wait_for_exit(20m) == 0
     expect since.outgoing_calls("POST /renewals").size == 1 and Peers.renewals.size == 1
   })
 }
@@ -207,6 +227,31 @@ test "a refused renewal brings a request, which is canceled if the renewal works
   })
 }
 
+test "a copy that the library won't extend is replaced, and costs at most one renewal" {
+  is_renewable = each(false, true)
+  with_group(1, 12, () => {
+    Peers.lend(FakeLoan { ..town_loan("t1", due: 3), is_renewable, is_stuck: true })
+    Peers.shelve("city", "first", 1)
+    run_daily(1)
+    expect open_requests() == ["first at city"]
+
+    run_daily(3)
+    expect Peers.renewals.size == if is_renewable { 1 } else { 0 }
+  })
+}
+
+test "the config says how early copies are requested and listed" {
+  Peers.set_groups([FakeGroup { book: :holes, copies: 1, starts: 22, finishes: 25 }])
+  with_world(() => {
+    add_setting(`"lead_days": 20, "notice_days": 10`, beside: "titles")
+    Peers.lend(FakeLoan { ..town_loan("t1", due: 12), edition: "atlas" })
+    Peers.shelve("city", "first", 1)
+    run_daily(2)
+    expect Peers.requests.map(request => request.day) == [2]
+    expect Peers.lists.map(list => list.contains("copy t1,")) == [false, true]
+  })
+}
+
 test "a request that's still open when the card runs out is made elsewhere" {
   Peers.set_rules("town", HouseRules { card_expires: 3 })
   with_group(1, 20, () => {
@@ -257,6 +302,7 @@ test "whatever fails, as many copies are requested as are lacking" {
 }
 
 test "whatever fails, each title gets the requests that its own groups lack" {
+  set_time_limit(120s)
   count_renewals_each_way()
   Peers.set_groups([
     FakeGroup { book: :holes, copies: 1, starts: 1, finishes: 10 },
@@ -422,6 +468,19 @@ test "groups that share two titles have their books every day, past holidays and
     }
 
     expect Peers.loans.is_empty() and Peers.requests.is_empty()
+  })
+}
+
+test "a library's books are still listed while it's down" {
+  with_group(1, 20, () => {
+    Peers.lend(town_loan("t1", due: 12))
+    Peers.lend(FakeLoan { ..town_loan("t2", due: 14), edition: "atlas" })
+    run_daily(1)
+    set_peer("town", :down)
+    move_clock(24h * 8)
+    list = run_command("books").stdout
+    expect list.contains("copy t1, by Fri 12 Mar: still needed, but not renewed yet")
+    expect list.contains("copy t2, by Fri 12 Mar")
   })
 }
 

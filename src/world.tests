@@ -13,6 +13,8 @@ pub data FakeLoan {
   due: Int,
   used: Int = 0,
   is_refused: Bool = false,
+  is_renewable: Bool = true,
+  is_stuck: Bool = false,      // A renewal is used up, but the due date stays.
   is_unchecked: Bool = false,  // A renewal has come since the account was last read.
 }
 
@@ -56,7 +58,7 @@ fn World.renew(edit self, library: Str, id: Str, today: Int) -> FakeResponse {
     else return FakeResponse { status: 409 }
   rules = @libraries.get(library) else panic("there's no such library")
   due = rules.renewed_due(loan.due, today)
-  expect rules.is_open(today) and loan.used < rules.max_renewals
+  expect rules.is_open(today) and loan.used < rules.max_renewals and loan.is_renewable
 
   // Rules 1, 2 and 3 of NOTES.md are checked apart, so that none can hide a break of another.
   expect not loan.is_unchecked
@@ -68,7 +70,7 @@ fn World.renew(edit self, library: Str, id: Str, today: Int) -> FakeResponse {
 
   loan.is_unchecked = true
   if loan.is_refused { return FakeResponse { status: 409 } }
-  loan.due = due
+  if not loan.is_stuck { loan.due = due }
   loan.used += 1
   @renewals.push((id, today))
   FakeResponse {}
@@ -119,7 +121,8 @@ pub fn World.set_group(edit self, copies: Int, finishes: Int) {
 fn World.kept_until(self, loan: FakeLoan, today: Int) -> Int {
   rules = @rules(loan.library)
   last_day = rules.last_day(loan.due)
-  if loan.is_refused or last_day <= today { return last_day }
+  is_hopeless = loan.is_refused or loan.is_stuck or not loan.is_renewable
+  if is_hopeless or last_day <= today { return last_day }
   rules.kept_until(loan.due, loan.used, today)
 }
 
@@ -178,6 +181,7 @@ fn World.account(edit self, library: Str, today: Int) -> FakeResponse {
       .put("edition", loan.edition)
       .put("due", march_date(loan.due))
       .put("renewals_used", loan.used)
+      .put("renewable", loan.is_renewable)
       .finish()
   })
 
