@@ -27,7 +27,7 @@
 - Sources are tried by how long their copies would last, then in the config's order of editions and libraries. Only copies that are on the shelf are requested.
 - Requests and cancellations are sent on closed days too. Requests whose copies have arrived are canceled last.
 - From a card's last open day on, the requests for the groups' books at that library are canceled, so that they can be made elsewhere.
-- For a library that can't be reached, its last reading stands in, and its unchecked requests count as open. Its copies don't make another library's too spare to renew.
+- For a library that can't be reached, its last reading stands in, and its unchecked requests count as open. Its copies don't make another library's too spare to renew, and while the groups rely on one of them, that title's spare copies are kept to their last days.
 - Nothing is requested anywhere while some library has no saved reading, since its requests are unknown.
 - A damaged file in state/ is left alone, and its library is skipped. Removing it, or renaming a library, is safe once `settle_seconds` have passed since the last call.
 - A book whose edition isn't in the config is never renewed or canceled, but is listed for collection and return.

@@ -5,9 +5,26 @@ import ./calendar { Day }
 import ./lending { Days, Loan, Policy }
 import ./libraries { Library }
 import ./shelves { BorrowedCopy, Shelf }
-import ./titles { Title, share_no_edition }
+import ./titles { Title, missing_on, share_no_edition }
 
-type Reason = not_needed | in_use(until: Day) | not_renewed_yet | cannot_be_kept
+type Reason = not_needed | in_use(until: Day) | not_renewed_yet | cannot_be_kept | in_reserve
+
+// How a title's groups stand today, with the copies that they rely on.
+type Supply = short | unconfirmed | enough
+
+fn supply_of(shelf: Shelf, libraries: [Library], today: Day) -> Supply {
+  proved require every held in shelf.copies { held.library < libraries.size }
+  claim (result is :enough)
+    == (missing_on(shelf.title, shelf.last_days(), today) <= 0 and every held in shelf.copies {
+      held.needed_until is none or libraries[held.library].is_current
+    })
+
+  if shelf.title.shortage(shelf.last_days(), today, today) > 0 { return :short }
+  relies_on_old_reading = shelf.copies.any(
+    held => held.needed_until is not none and not libraries[held.library].is_current
+  )
+  if relies_on_old_reading { :unconfirmed } else { :enough }
+}
 
 // A book's last day is within the notice, and a renewal couldn't wait any longer. That's so on its
 // last day at the latest, and for as long as it's overdue.
@@ -18,11 +35,10 @@ spec fn is_near(last_day: Day, policy: Policy, today: Day, notice_days: Days) ->
     and policy.calendar.open_days_after(today, last_day) <= policy.retry_days
 }
 
-// Why a copy is on today's list, or none if it isn't. `is_short` says whether its title lacks
-// copies today.
+// Why a copy is on today's list, or none if it isn't.
 fn reason_to_return(
   held: BorrowedCopy,
-  is_short: Bool,
+  supply: Supply,
   policy: Policy,
   today: Day,
   notice_days: Days,
@@ -30,11 +46,17 @@ fn reason_to_return(
   // A copy is listed on its last day at the latest, and for as long as it's overdue.
   claim if held.return_by <= today { result is not none }
   claim if is_near(held.return_by, policy, today, notice_days) { result is not none }
-  claim (result is some(:not_needed)) == (held.needed_until is none and not is_short)
+  claim (result is some(:not_needed)) == (held.needed_until is none and supply is :enough)
 
-  until = held.needed_until else return if is_short { :cannot_be_kept } else { :not_needed }
+  is_within_notice = held.return_by <= today + notice_days
+  until = held.needed_until else return match supply {
+    :short => :cannot_be_kept
+    :unconfirmed => if is_within_notice { :in_reserve } else { none }
+    :enough => :not_needed
+  }
+
   if not held.is_needed_longer() {
-    return if held.return_by <= today + notice_days { :in_use(until) } else { none }
+    return if is_within_notice { :in_use(until) } else { none }
   }
 
   if today >= policy.first_try(held.return_by) { :not_renewed_yet } else { none }
@@ -46,6 +68,7 @@ fn Reason.note(self) -> Text {
     :in_use(until) => "in use until {short_date(until)}"
     :not_renewed_yet => "still needed, but not renewed yet"
     :cannot_be_kept => "still needed, but can't be kept"
+    :in_reserve => "keep it until then, since other copies couldn't be checked"
   }
 }
 
@@ -116,7 +139,7 @@ fn add_shelf(
     trips[open.library].collect.increment(Errand { by, what, note: readers(shelf.title, today) })
   }
 
-  is_short = shelf.title.shortage(shelf.last_days(), today, today) > 0
+  supply = supply_of(shelf, libraries, today)
   for done, held in shelf.copies {
     invariant every at, trip in trips { trip.includes((old trips)[at]) }
     invariant every each in shelf.copies[..done] {
@@ -124,7 +147,7 @@ fn add_shelf(
     }
 
     policy = libraries[held.library].policy
-    reason = reason_to_return(held, is_short, policy, today, notice_days) else continue
+    reason = reason_to_return(held, supply, policy, today, notice_days) else continue
     book = "{shelf.title.name} ({held.loan.edition})"
     trips[held.library].add_return(book, held.loan, held.return_by, reason.note())
   }

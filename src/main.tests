@@ -484,6 +484,22 @@ test "a library's books are still listed while it's down" {
   })
 }
 
+test "a copy isn't sent back on the strength of one at a library that's down" {
+  with_group(1, 30, () => {
+    Peers.lend(FakeLoan { library: "city", id: "c1", due: 10 })
+    run_daily(1)
+    set_peer("city", :down)
+    Peers.lend(town_loan("t1", due: 4, used: 1))
+    expect not run_command("books").stdout.contains("copy t1,")
+    expect Peers.renewals == [("t1", 2)]
+
+    move_clock(24h * 7)
+    expect run_command("books").stdout.contains("copy t1, by Tue 16 Mar: keep it until then")
+    set_peer("city", :ok)
+    expect run_command("books").stdout.contains("copy t1, by Tue 16 Mar: no longer needed")
+  })
+}
+
 test "the volunteers get the list once a day, and again if it changes" {
   with_group(1, 2, () => {
     Peers.lend(town_loan("t1", due: 3))
