@@ -28,8 +28,8 @@
 - Requests and cancellations are sent on closed days too. Requests whose copies have arrived are canceled last.
 - From a card's last open day on, the requests for the groups' books at that library are canceled, so that they can be made elsewhere.
 - For a library that can't be reached, its last reading stands in, and its unchecked requests count as open. Its copies don't make another library's too spare to renew, and while the groups rely on one of them, that title's spare copies are kept to their last days.
-- Nothing is requested anywhere while some library has no saved reading, since its requests are unknown.
-- A damaged file in state/ is left alone, and its library is skipped. Removing it, or renaming a library, is safe once `settle_seconds` have passed since the last call.
+- Nothing is requested anywhere while some library has no reading, new or saved, since its requests are unknown.
+- A damaged or unreadable file in state/ is left alone, and no change is sent to its library. Its account is still read, after `settle_seconds`, and stands in as a last reading does. Removing the file, or renaming a library, is safe once `settle_seconds` have passed since the last call.
 - A book whose edition isn't in the config is never renewed or canceled, but is listed for collection and return.
 - With `--watch`, the config is read again before each round. If it's invalid, the earlier one stays in use.
 - If the reply from `volunteers_url` is lost, the list is sent again, so it may arrive twice.

@@ -24,10 +24,22 @@ pub fn Desk.new(take library: Library, take api: Api, file: Path, settle_time: D
 // Picks up where the last round left off, and reads the account.
 pub fn Desk.open(edit self) {
   claim before Api.account(_) {
-    last load(_) returned saved and (saved.unchecked.is_empty() or Desk.let_settle returned _)
+    (last load(_) returned saved and saved.unchecked.is_empty()) or Desk.let_settle returned _
   }
 
-  @library.memory = load(@file)
+  // Without its saved state, the library doesn't become current, so nothing can be sent to it.
+  claim before Desk.read_account(_) { load(_) returned _ }
+  claim if load(_) failed _ {
+    @library.is_current == old @library.is_current and save never called
+  }
+
+  @library.memory = load(@file) catch e {
+    // Its books still have to reach the volunteers' list.
+    Log.line("{@library.name}: only reading the account: {e}")
+    @let_settle()
+    return @library.memory.observe(@api.account())
+  }
+
   if not @library.memory.unchecked.is_empty() { @let_settle() }
   @read_account()
 }

@@ -500,6 +500,17 @@ test "a copy isn't sent back on the strength of one at a library that's down" {
   })
 }
 
+test "whatever fails, a book that's due is listed if its library or its saved state can be read" {
+  with_group(1, 20, () => {
+    Peers.lend(town_loan("t1", due: 2, used: 2))
+    run_daily(1)
+    run = simulate(() => run_command("books"))
+    has_neither =
+      [`town": only reading`, `town": can't check`].all(line => run.stderr.contains(line))
+    expect run.stdout.is_empty() or run.stdout.contains("copy t1,") != has_neither
+  })
+}
+
 test "the volunteers get the list once a day, and again if it changes" {
   with_group(1, 2, () => {
     Peers.lend(town_loan("t1", due: 3))
@@ -561,6 +572,7 @@ test "a damaged state file is left as it is, and nothing is sent to its library"
     write_file("books/state/town.json", "[")
     run = run_command("books")
     expect run.exit_code == 1 and run.stderr.contains("is damaged")
+    expect run.stdout.contains("copy t1, by Wed 3 Mar: still needed, but not renewed yet")
     expect read_file("books/state/town.json") == "[" and Peers.renewals.is_empty()
   })
 }
