@@ -87,9 +87,6 @@ proof fn distinct_editions_are_not_shared(titles: [Title]) {
 
   if titles.last() is some(last) {
     others = titles[..titles.size - 1]
-    earlier = others.flat_map(title => title.editions)
-    prove titles.flat_map(title => title.editions) == earlier + last.editions
-    prove every edition in last.editions { not earlier.has(edition) }
     distinct_editions_are_not_shared(others)
   }
 }

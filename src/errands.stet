@@ -141,7 +141,6 @@ fn add_shelf(
 
   supply = supply_of(shelf, libraries, today)
   for done, held in shelf.copies {
-    invariant every at, trip in trips { trip.includes((old trips)[at]) }
     invariant every each in shelf.copies[..done] {
       trips[each.library].covers(each.loan, libraries[each.library].policy, today, notice_days)
     }
@@ -204,7 +203,6 @@ fn plan_trips(
 
   var trips = libraries.map(_ => Trip {})
   for done, shelf in all_shelves {
-    invariant trips.size == libraries.size
     invariant every earlier in all_shelves[..done] {
       every held in earlier.copies {
         trips[held.library].covers(held.loan, libraries[held.library].policy, today, notice_days)
@@ -228,7 +226,6 @@ fn plan_trips(
   }
 
   for at, library in libraries {
-    invariant trips.size == libraries.size
     invariant every i, each in libraries {
       every loan in each.memory.loans() {
         if i < at or known.has(loan.edition) {
@@ -287,11 +284,7 @@ fn section(heading: Str, lines: [Text]) -> Text {
 
   if lines.is_empty() { return "" }
   var text = "\n{printf.replace_control_chars(heading)}\n"
-  for done, line in lines {
-    invariant every earlier in lines[..done] { text.contains(indented(earlier)) }
-
-    append(edit text, indented(line))
-  }
+  for line in lines { append(edit text, indented(line)) }
 
   text
 }
@@ -304,12 +297,6 @@ fn append(edit text: Text, more: Str) {
   }
 
   text.add(more)
-  prove appears_at(text, more, old text.size)
-  prove every part: Text {
-    every at in 0..=old text.size {
-      if appears_at(old text, part, at) { appears_at(text, part, at) }
-    }
-  }
 }
 
 fn Trip.text(self, library: Library, today: Day) -> Text {
@@ -334,11 +321,7 @@ pub fn list(titles: [Title], libraries: [Library], today: Day, notice_days: Days
   trips = plan_trips(all_shelves, libraries, today, notice_days)
   heading = "Library errands for {zone.format("%A %-d %B %Y", Moment.epoch() + 24h * today)}\n"
   var text = heading
-  for at, library in libraries {
-    invariant every i in 0..at { text.contains(trips[i].text(libraries[i], today)) }
-
-    append(edit text, trips[at].text(library, today))
-  }
+  for at, library in libraries { append(edit text, trips[at].text(library, today)) }
 
   if text == heading {
     append(edit text, "\nThere's nothing to collect or return.\n")

@@ -209,7 +209,6 @@ pub fn Policy.keep_until(self, due: Day, renewals_used: Count, today: Day, horiz
     }
 
     proof idle_days_change_nothing(self, horizon, latest_due, used, earliest, day)
-    prove if today <= unrenewed { day <= last_day }
     latest_due = @due_if_renewed(latest_due, day)
     last_day = @return_by(latest_due)
     used += 1

@@ -161,9 +161,7 @@ fn requests_for_all(all_shelves: [Shelf], offers: [List<Offer>], today: Day) -> 
 
   var orders = List<Order>()
   for at, shelf in all_shelves {
-    invariant every order in orders { order.change is :request(_) }
     invariant every i in at..all_shelves.size { new_requests(orders, all_shelves[i].title) == 0 }
-    invariant every i in 0..at { are_within_shortage(orders, all_shelves[i], today) }
     invariant every i in 0..at {
       every offer in offers[i] { take_up(orders, offer, all_shelves[i], today) }
     }

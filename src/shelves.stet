@@ -111,10 +111,6 @@ pub proof fn no_loan_is_missed(shelf: Shelf, libraries: [Library], stage: Stage)
       }
     }
   }
-
-  prove every pair in loans_of(shelf.title, libraries, stage, libraries.size) {
-    shelf.loans().has(pair)
-  }
 }
 
 pub spec fn Shelf.loans(self) -> [(Int, Loan)] {
@@ -154,12 +150,10 @@ pub fn gather(titles: [Title], libraries: [Library], today: Day, stage: Stage) -
   shelf_of = positions_by_edition(titles)
   var shelves = titles.map(title => Shelf { title })
   for position, library in libraries {
-    invariant are_for(shelves, titles)
     invariant every shelf in shelves {
       shelf.loans() == loans_of(shelf.title, libraries, stage, position)
     }
 
-    invariant every shelf in shelves { shelf.is_projected(libraries, today, stage) }
     invariant every shelf in shelves { shelf.has_real_requests(libraries) }
     invariant every shelf in shelves {
       shelf.open_requests() == requests_for(shelf.title, libraries[..position], stage)
@@ -171,7 +165,6 @@ pub fn gather(titles: [Title], libraries: [Library], today: Day, stage: Stage) -
   }
 
   for edit shelf in shelves {
-    invariant every each in shelves { each.has_its_loans(libraries, stage) }
     invariant every each in shelves { each.is_projected(libraries, today, stage) }
 
     spec was = shelf
@@ -203,15 +196,6 @@ proof fn marking_keeps_the_loans(
   permutation_map(now, before, held => (Int(held.library), held.loan))
   prove shelf.loans() == now.map(held => (Int(held.library), held.loan))
   prove was.loans() == before.map(held => (Int(held.library), held.loan))
-  permutation_transitive(
-    shelf.loans(),
-    was.loans(),
-    loans_of(was.title, libraries, stage, libraries.size),
-  )
-  prove every held in shelf.copies { before.has(held.unmarked()) }
-  prove every held in shelf.copies {
-    any other in was.copies { other.unmarked() == held.unmarked() }
-  }
 }
 
 pub spec fn are_for(shelves: [Shelf], titles: [Title]) -> Bool {
@@ -234,15 +218,7 @@ fn positions_by_edition(titles: [Title]) -> Map<Text, Size> {
       found < at and titles[found].editions.has(edition)
     }
 
-    invariant every i in 0..at {
-      every edition in titles[i].editions { positions.has(edition) }
-    }
-
     for done, edition in title.editions {
-      invariant every known, found in positions {
-        found <= at and titles[found].editions.has(known)
-      }
-
       invariant every i in 0..at {
         every known in titles[i].editions { positions.has(known) }
       }
@@ -445,10 +421,6 @@ pub proof fn last_resort_is_needed(shelf: Shelf, today: Day, at: Size, day: Day)
   require today <= day <= shelf.copies[at].best_until
   require missing_with(shelf.title, shelf.copies.without(at), day) > 0
   claim shelf.copies[at].is_needed_on(day)
-
-  kept = shelf.copies.map(held => held.kept_until)
-  prove shelf.copies.without(at).map(held => held.kept_until) == kept[..at] + kept[at + 1..]
-  prove missing_on(shelf.title, kept[..at], day) > 0
 }
 
 proof fn spares_are_not_missed(shelf: Shelf, today: Day, day: Day, count: Int) {
@@ -491,19 +463,13 @@ fn Shelf.mark_needed(edit self, today: Day) {
   prove every at in 1..kept.size { kept[at - 1] >= kept[at] }
   var better = List<Day>()
   for at, edit held in @copies {
-    invariant @copies.size == sorted.size
-    invariant every i, each in @copies { each.unmarked() == sorted[i].unmarked() }
     invariant better == kept[..at]
     invariant every i in 0..at { is_marked(@copies[i], kept[..i], @title, today) }
 
     held.needed_until = @title.last_day_short(better, today, held.best_until)
-    prove is_marked(held, kept[..at], @title, today)
     better.push(held.kept_until)
   }
 
-  prove @copies.map(held => held.unmarked()) == sorted.map(held => held.unmarked())
-  prove @copies.map(held => held.kept_until) == kept
-  prove @is_marked(today)
   prove every day: Day {
     if day >= today {
       missing_with(@title, @copies.filter(held => held.is_needed_on(day)), day)
