@@ -48,14 +48,36 @@ pub fn Memory.note_refusal(edit self, change: Change) {
   @setbacks[id] = Setback { due: loan.due, cause: :refused }
 }
 
+spec fn Memory.shows_no_gain(self, loan: Loan) -> Bool {
+  any before in @loans() {
+    before.id == loan.id
+      and (@setback(loan) is some(:no_gain)
+        or (@unchecked.has(:renew(loan.id))
+          and loan.renewals_used > before.renewals_used
+          and loan.due <= before.due))
+  }
+}
+
 // Takes in a reading of the account that shows the outcome of every unchecked change.
 pub fn Memory.observe(edit self, take account: Account) {
   claim @account == account and @unchecked.is_empty()
 
+  // A loan is given up on only if our own renewal gained nothing, and then for as long as it has
+  // that due date.
+  claim every loan in account.loans {
+    (@setback(loan) is some(:no_gain)) == (old self).shows_no_gain(loan)
+  }
+
   loans_before = Map.of(@loans(), loan => (loan.id, loan))
   sent = Set.of(@unchecked)
   var setbacks = Map<Text, Setback>()
-  for loan in account.loans {
+  prove @loans().all_distinct(loan => loan.id) and account.loans.all_distinct(loan => loan.id)
+  for at, loan in account.loans {
+    invariant every later in account.loans[at..] { not setbacks.has(later.id) }
+    invariant every seen in account.loans[..at] {
+      (setbacks.get(seen.id) == Setback { due: seen.due, cause: :no_gain }) == @shows_no_gain(seen)
+    }
+
     before = loans_before.get(loan.id) else continue
     is_wasted = loan.renewals_used > before.renewals_used and loan.due <= before.due
     if is_wasted and sent.has(:renew(loan.id)) {

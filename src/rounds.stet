@@ -73,6 +73,14 @@ spec fn Round.is_renewal(
 }
 
 fn Round.cancellations(self, shelf: Shelf, libraries: [Library], today: Day) -> List<Order> {
+  // A round goes on canceling for as long as there's an excess, and a request that it may try.
+  claim every open in shelf.requests {
+    if shelf.open_requests() > shelf.shortage(today)
+        and @visits[open.library].may_try(:cancel(open.request.id)) {
+      not result.is_empty()
+    }
+  }
+
   cancelable =
     shelf.requests.filter(open => @visits[open.library].may_try(:cancel(open.request.id)))
 
@@ -181,7 +189,9 @@ fn requests_for_all(all_shelves: [Shelf], offers: [List<Offer>], today: Day) -> 
 fn Round.next_step(edit self, today: Day) -> List<Order> {
   claim if (old self).renewals((old self).libraries(), today) returns due {
     if due.is_empty() {
-      every order in result { order.change is not :renew(_) }
+      (every order in result { order.change is not :renew(_) })
+        and last Round.requests returned placed
+        and every order in placed { result.has(order) }
     } else {
       result == due
     }
