@@ -11,7 +11,7 @@ with scenarios
 with Peers = World {}
 
 // Runs a story with a config that describes the world as it has been set up.
-fn with_world(story: fn()) {
+fn with_world(story: fn(), environment: [Str] = []) {
   config = Peers.config_json()
   files: [(Str, [u8])] = [
     ("books/config.json", config),
@@ -19,7 +19,7 @@ fn with_world(story: fn()) {
     ("books/tokens/city", "city-token"),
     ("books/tokens/county", "county-token"),
   ]
-  scenarios.run(main, autostart: false, files: files, story)
+  scenarios.run(main, autostart: false, settings: environment, files: files, story)
 }
 
 // Runs a story in which a group needs this many copies until this day of March.
@@ -211,6 +211,16 @@ test "replacements are requested from the sources that have copies, and only onc
     run_daily(3)
     expect open_requests() == ["first at city", "second at city", "second at city"]
     expect Peers.requests_made == 3
+  })
+}
+
+test "the library with the longer loan is asked first" {
+  Peers.set_rules("town", HouseRules { max_renewals: 0 })
+  Peers.set_rules("city", HouseRules { max_renewals: 0, loan_days: 28 })
+  with_group(1, 25, () => {
+    for name in ["town", "city"] { Peers.shelve(name, "first", 1) }
+    run_daily(1)
+    expect open_requests() == ["first at city"]
   })
 }
 
@@ -550,6 +560,24 @@ test "a worker checks every day, takes up a new config, and outlasts a broken on
     expect worker.exit_code() is none and worker.stderr().contains("keeping the earlier config")
     expect run_command("books").exit_code == 2
   })
+}
+
+test "a worker goes by the local date, and checks at the config's hour" {
+  Peers.set_group(1, 12)
+  with_world(
+    () => {
+      add_setting(`"check_hour": 1`, beside: "titles")
+      Peers.lend(town_loan("t1", due: 3))
+      _ = start_command("books --watch")
+
+      // It started at eleven on Sunday night there, when the library is closed.
+      wait(90m)
+      expect Peers.renewals.is_empty()
+      wait(1h)
+      expect Peers.renewals == [("t1", 1)]
+    },
+    environment: ["TZ=HST10"],
+  )
 }
 
 test "a worker tries again an hour after a library was down, and keeps other runs out" {
