@@ -31,6 +31,7 @@ fn Round.renewals(self, libraries: [Library], today: Day) -> List<Order> {
 
   // Each library gets its own renewals, once each, apart from those that this round is done with.
   claim result.all_distinct(order => order)
+  claim every order in result { order.change is :renew(_) }
   claim if shelves.needed_longer(@config.titles, libraries, today) returns needed {
     every order: Order {
       result.has(order)
@@ -209,6 +210,7 @@ fn Round.next_step(edit self, today: Day) -> List<Order> {
   proof editions_are_not_shared(@config)
   libraries = @libraries()
   renewals = @renewals(libraries, today)
+  prove every title: Title { new_requests(renewals, title) == 0 }  // They add no requests.
   if not renewals.is_empty() { return renewals }
 
   all_shelves = shelves.gather(@config.titles, libraries, today, :after_renewing)
