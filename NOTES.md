@@ -5,7 +5,7 @@
 - **What does a closed day stop?** We assume that a closed library renews nothing and takes no returns, and that it moves a due date on to its next open day.
 - **Can two groups read one title?** We allow it. Their needs add up on the days when both are reading, and the title's shortage is that of its worst day.
 - **What if the shortage shrinks after a request is placed?** Rule 4 can't hold at every instant, since a refused renewal may later succeed. The excess is canceled in the round that sees it, or once the library can be reached. That includes requests that staff placed by hand for a listed edition.
-- **May a replacement be the same edition from the same library?** We read the spec as saying no, while a copy of it there is being lost. If that's the only source, the title stays under "Running short".
+- **May a replacement be the same edition from the same library?** We read the spec as saying no, while a copy of it there is being lost. If that's the only source, the title stays under "Running short", and its group goes without until the copy has gone back and another has come.
 
 ## Rules that must always hold
 1. A renewal that got no answer is checked before it's repeated, even after a crash, so no allowance is wasted.
@@ -17,7 +17,7 @@
 
 ## Other rules
 - A copy that's due on the day that its group finishes is kept long enough.
-- The groups rely on the copies that last longest. The rest are spare: they aren't renewed, and are listed for return at once.
+- The groups rely on the copies that last longest. The rest are spare: they aren't renewed, and are listed for return at once, unless a library can't be reached (see below).
 - An overdue copy that's still needed is renewed if the library allows it. From its last day on, an unrenewed copy isn't counted on. If it can't be renewed, and its title is short today, it's listed as "still needed, but can't be kept".
 - A refused renewal is tried again in each later round. Until it succeeds, the copy counts as lost on its due date.
 - If a library uses up a renewal without moving the due date, that loan isn't renewed again at that date.
@@ -31,5 +31,6 @@
 - Nothing is requested anywhere while some library has no reading, new or saved, since its requests are unknown.
 - A damaged or unreadable file in state/ is left alone, and no change is sent to its library. Its account is still read, after `settle_seconds`, and stands in as a last reading does. Removing the file, or renaming a library, is safe once `settle_seconds` have passed since the last call.
 - A book whose edition isn't in the config is never renewed or canceled, but is listed for collection and return.
+- A library that's taken out of the config is no longer read, and its books leave the list.
 - With `--watch`, the config is read again before each round. If it's invalid, the earlier one stays in use.
 - If the reply from `volunteers_url` is lost, the list is sent again, so it may arrive twice.
