@@ -1,4 +1,5 @@
 // These tests run the real main on a simulated machine, against the libraries in world.tests.
+import sim
 import tasks
 import server/scenarios {
   checkpoint, move_clock, read_file, start_command, wait, CommandResult, Behavior, Peers,
@@ -192,6 +193,9 @@ test "two runs at once renew a book once" {
   with_group(1, 12, () => {
     Peers.lend(town_loan("t1", due: 3))
     set_peer("town", :slow(2s))
+
+    // A run takes six seconds, and the other has to get through its start's several waits by then.
+    sim.set_max_delay(200ms)
     runs = simulate(only: [], () => tasks.map_index(2, _ => run_command("books")))
     expect runs.map(run => run.exit_code).sorted() == [0, 3]
     expect Peers.renewals.size == 1
