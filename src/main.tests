@@ -228,6 +228,21 @@ test "the library with the longer loan is asked first" {
   })
 }
 
+// The days from `first` to `last`.
+fn days_from(first: Int, last: Int) -> List<Int> {
+  List.filled_by(last - first + 1, at => first + at)
+}
+
+test "a replacement isn't left waiting at a library that's closed until the group has finished" {
+  Peers.set_rules("town", HouseRules { holidays: days_from(each(1, 2), 40) })
+  with_group(1, 20, () => {
+    Peers.lend(FakeLoan { library: "city", id: "c1", due: 6, used: 2 })
+    for name in ["town", "city"] { Peers.shelve(name, "second", 1) }
+    run_daily(2)
+    expect open_requests() == ["second at city"]
+  })
+}
+
 test "a refused renewal brings a request, which is canceled if the renewal works later" {
   with_group(1, 12, () => {
     Peers.lend(FakeLoan { ..town_loan("t1", due: 3), is_refused: true })
