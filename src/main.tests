@@ -468,6 +468,35 @@ test "under any rules, no group loses a copy that could have been kept, and none
   })
 }
 
+type Closure = Int where 0 <= it <= 40
+
+test "whichever libraries are closed, a replacement can be collected as soon as any could" (
+  closures: [(Closure, Length); 2],
+  due: Length,
+  finishes: DayOfTerm,
+) {
+  names = ["town", "city"]
+  for at, (closed_until, days) in closures {
+    Peers.set_rules(names[at], HouseRules {
+      holidays: days_from(1, closed_until),
+      loan_days: 30 + days,
+    })
+  }
+
+  Peers.set_rules("county", HouseRules {})
+  with_group(1, finishes, () => {
+    Peers.lend(FakeLoan { library: "county", id: "c1", due, used: 2 })
+    for name in names { Peers.shelve(name, "second", 1) }
+    run_daily(1)
+
+    // The day from which each library's copy would be of use.
+    of_use = Map.of(names, name => (Text(name), max(Peers.rules(name).due_after(1, 0), due + 1)))
+    soonest = of_use.values().min() else panic("there are two")
+    expect Peers.requests.map(request => of_use[request.library])
+      == if soonest <= finishes { [soonest] } else { List<Int>() }
+  })
+}
+
 test "groups that share two titles have their books every day, past holidays and a card's expiry" {
   town = HouseRules { closes_at_weekends: true, holidays: [26, 29], renews_from: :due_date }
   Peers.set_rules("town", town)
