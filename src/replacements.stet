@@ -1,13 +1,14 @@
 // Decides which copies to request, and which requests to cancel.
 import ./accounts { Order }
 import ./calendar { Day }
-import ./lending { Days }
+import ./lending { Days, Policy }
 import ./libraries { Library }
 import ./shelves { OpenRequest, Shelf }
 import ./titles { missing_on }
 
-// An edition at a library, which could make up for the copies that are lacking until `horizon`.
-pub data Source { library: Size, edition: Text, lasts_until: Day, horizon: Day }
+// An edition at a library, which could make up for the copies that are lacking from the day that
+// the library `opens` until `horizon`.
+pub data Source { library: Size, edition: Text, opens: Day, lasts_until: Day, horizon: Day }
 
 pub data Offer { source: Source, available: Size }
 
@@ -30,7 +31,7 @@ pub spec fn would_help(source: Source, shelf: Shelf, library: Library, today: Da
   library.is_current
     and shelf.title.editions.has(source.edition)
     and source.lasts_until > today
-    and (any day in today..=source.horizon {
+    and (any day in source.opens..=source.horizon {
       missing_on(shelf.title, shelf.last_days(), day) > shelf.open_requests()
     })
     and every held in shelf.copies {
@@ -48,8 +49,21 @@ spec fn is_timed(
   today: Day,
   lead_days: Days,
 ) -> Bool {
-  source.lasts_until == library.policy.keep_new_copy_until(today, reading_ends)
+  library.policy.calendar.is_first_open_from(source.opens, today)
+    and source.lasts_until == library.policy.keep_new_copy_until(today, reading_ends)
     and source.horizon == horizon_for(source.lasts_until, reading_ends, today, lead_days)
+}
+
+// Whether the groups will go without before the source's library opens.
+spec fn opens_late(source: Source, shelf: Shelf, today: Day) -> Bool {
+  any day in today..source.opens { missing_on(shelf.title, shelf.last_days(), day) > 0 }
+}
+
+// Opening in time counts first, or else opening sooner, and then lasting longer.
+spec fn is_no_worse(source: Source, other: Source, shelf: Shelf, today: Day) -> Bool {
+  if source.opens < other.opens and opens_late(other, shelf, today) { return true }
+  if other.opens < source.opens and opens_late(source, shelf, today) { return false }
+  source.lasts_until >= other.lasts_until
 }
 
 // The sources that are worth asking about today, with the best first.
@@ -64,7 +78,7 @@ pub fn sources(shelf: Shelf, libraries: [Library], today: Day, lead_days: Days) 
         and would_help(source, shelf, library, today))
   }
 
-  claim every at in 1..result.size { result[at - 1].lasts_until >= result[at].lasts_until }
+  claim every at in 1..result.size { is_no_worse(result[at - 1], result[at], shelf, today) }
 
   // An account that has never been read may have any number of copies and requests.
   if libraries.any(library => library.memory.account is none) { return [] }
@@ -95,14 +109,22 @@ pub fn sources(shelf: Shelf, libraries: [Library], today: Day, lead_days: Days) 
       lasts_until = library.policy.keep_new_copy_until(today, reading_ends)
       if not library.is_current or lasts_until <= today { continue }
       horizon = horizon_for(lasts_until, reading_ends, today, lead_days)
-      source = Source { library: position, edition, lasts_until, horizon }
-      is_short = shelf.title.shortage(kept, today, horizon) > shelf.open_requests()
+      opens = library.policy.calendar.open_on_or_after(today)
+      source = Source { library: position, edition, opens, lasts_until, horizon }
+      is_short = shelf.title.shortage(kept, opens, horizon) > shelf.open_requests()
       if is_short and not is_being_lost(shelf, source) { found.push(source) }
     }
   }
 
-  found.sort_by(source => -source.lasts_until)
+  found.sort_by(source => (source.delay(shelf, today), -source.lasts_until))
   found
+}
+
+// The days until its library opens, or 0 if the groups can wait that long.
+fn Source.delay(self, shelf: Shelf, today: Day) -> Int {
+  claim result == if opens_late(self, shelf, today) { @opens - today } else { 0 }
+
+  if shelf.title.shortage(shelf.last_days(), today, @opens - 1) > 0 { @opens - today } else { 0 }
 }
 
 // A replacement is another edition or another library's copy, and never more of what's going back.
@@ -115,17 +137,17 @@ fn is_being_lost(shelf: Shelf, source: Source) -> Bool {
 }
 
 // The requests to place, taking what's needed from each offer in turn.
-pub fn requests(shelf: Shelf, offers: [Offer], today: Day) -> List<Order> {
+pub fn requests(shelf: Shelf, offers: [Offer]) -> List<Order> {
   // With the new requests, no more are open than the groups will lack on some day to come.
   claim result.is_empty() or any offer in offers {
-    any day in today..=offer.source.horizon {
+    any day in offer.source.opens..=offer.source.horizon {
       shelf.open_requests() + result.size <= missing_on(shelf.title, shelf.last_days(), day)
     }
   }
 
-  // If an offer has enough copies, no day up to its horizon is left short.
+  // If an offer has enough copies, no day that it's meant for is left short.
   claim every offer in offers {
-    every day in today..=offer.source.horizon {
+    every day in offer.source.opens..=offer.source.horizon {
       min(missing_on(shelf.title, shelf.last_days(), day), offer.available)
         <= shelf.open_requests() + result.size
     }
@@ -142,7 +164,7 @@ pub fn requests(shelf: Shelf, offers: [Offer], today: Day) -> List<Order> {
 
   var orders = List<Order>()
   for offer in offers {
-    shortage = shelf.title.shortage(shelf.last_days(), today, offer.source.horizon)
+    shortage = shelf.title.shortage(shelf.last_days(), offer.source.opens, offer.source.horizon)
     wanted = shortage - shelf.open_requests() - orders.size
     for _ in 0..min(wanted, offer.available) {
       orders.push(Order { library: offer.source.library, change: :request(offer.source.edition) })
@@ -167,22 +189,41 @@ pub fn cancellations(shelf: Shelf, cancelable: [OpenRequest], today: Day) -> Lis
     .map(open => cancellation(open))
 }
 
-// Cancels the requests at libraries whose cards have run out. Such a copy would be due on the day
-// that it was collected, if it were lent at all, and its request keeps one from being made
+// Whether a library's card has run out, so that a copy would be due on the day that it was
+// collected, or the library stays closed for as long as the groups are short.
+fn is_stranded(shelf: Shelf, policy: Policy, today: Day) -> Bool {
+  claim result
+    == (not policy.can_lend(today) or every day: Day {
+      if day >= policy.calendar.open_on_or_after(today) {
+        missing_on(shelf.title, shelf.last_days(), day) <= 0
+      }
+    })
+
+  not policy.can_lend(today) or shelf.shortage(policy.calendar.open_on_or_after(today)) == 0
+}
+
+// Cancels the requests whose copies could be of no use, since each keeps one from being made
 // elsewhere.
-pub fn cancel_stranded(cancelable: [OpenRequest], libraries: [Library], today: Day) -> List<Order> {
+pub fn cancel_stranded(
+  shelf: Shelf,
+  cancelable: [OpenRequest],
+  libraries: [Library],
+  today: Day,
+) -> List<Order> {
   claim every order in result {
     any open in cancelable {
-      cancels(order, open) and not libraries[open.library].policy.can_lend(today)
+      cancels(order, open) and is_stranded(shelf, libraries[open.library].policy, today)
     }
   }
 
   claim every open in cancelable {
-    libraries[open.library].policy.can_lend(today) or any order in result { cancels(order, open) }
+    if is_stranded(shelf, libraries[open.library].policy, today) {
+      any order in result { cancels(order, open) }
+    }
   }
 
   cancelable
-    .filter(open => not libraries[open.library].policy.can_lend(today))
+    .filter(open => is_stranded(shelf, libraries[open.library].policy, today))
     .map(open => cancellation(open))
 }
 

@@ -13,7 +13,7 @@ fn shelf_of(title: Title, libraries: [Library], day: Int) -> Shelf {
 fn requested(title: Title, libraries: [Library], day: Int = 1) -> List<Text> {
   shelf = shelf_of(title, libraries, day)
   offers = sources(shelf, libraries, march(day), 14).map(source => Offer { source, available: 1 })
-  requests(shelf, offers, march(day)).map(order => {
+  requests(shelf, offers).map(order => {
     :request(edition) = order.change else panic("that isn't a request")
     "{edition} at {libraries[order.library].name}"
   })

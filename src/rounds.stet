@@ -86,7 +86,7 @@ fn Round.cancellations(self, shelf: Shelf, libraries: [Library], today: Day) -> 
     shelf.requests.filter(open => @visits[open.library].may_try(:cancel(open.request.id)))
 
   // Any excess that's left after these is seen in the next step.
-  stranded = replacements.cancel_stranded(cancelable, libraries, today)
+  stranded = replacements.cancel_stranded(shelf, cancelable, libraries, today)
   if stranded.is_empty() { replacements.cancellations(shelf, cancelable, today) } else { stranded }
 }
 
@@ -103,10 +103,10 @@ spec fn are_within_shortage(orders: [Order], shelf: Shelf, today: Day) -> Bool {
   }
 }
 
-// With these orders, each day up to the offer's horizon has the requests that it lacks, or at least
-// as many as were offered.
-spec fn take_up(orders: [Order], offer: Offer, shelf: Shelf, today: Day) -> Bool {
-  every day in today..=offer.source.horizon {
+// With these orders, each day that the offer is meant for has the requests that it lacks, or at
+// least as many as were offered.
+spec fn take_up(orders: [Order], offer: Offer, shelf: Shelf) -> Bool {
+  every day in offer.source.opens..=offer.source.horizon {
     min(missing_on(shelf.title, shelf.last_days(), day), offer.available)
       <= shelf.open_requests() + new_requests(orders, shelf.title)
   }
@@ -130,7 +130,7 @@ fn Round.requests(
   claim every shelf in all_shelves {
     every source in replacements.sources(shelf, libraries, today, @config.lead_days) {
       if (old @visits)[source.library].may_try(:request(source.edition)) {
-        take_up(result, @offer(source), shelf, today)
+        take_up(result, @offer(source), shelf)
       }
     }
   }
@@ -156,7 +156,7 @@ fn requests_for_all(all_shelves: [Shelf], offers: [List<Offer>], today: Day) -> 
   proved require offers.size == all_shelves.size
   proved require every at, of_title in offers {
     every offer in of_title {
-      every other, shelf in all_shelves {
+      offer.source.opens >= today and every other, shelf in all_shelves {
         shelf.title.editions.has(offer.source.edition) == (other == at)
       }
     }
@@ -165,17 +165,17 @@ fn requests_for_all(all_shelves: [Shelf], offers: [List<Offer>], today: Day) -> 
   claim every order in result { order.change is :request(_) }
   claim every shelf in all_shelves { are_within_shortage(result, shelf, today) }
   claim every at, shelf in all_shelves {
-    every offer in offers[at] { take_up(result, offer, shelf, today) }
+    every offer in offers[at] { take_up(result, offer, shelf) }
   }
 
   var orders = List<Order>()
   for at, shelf in all_shelves {
     invariant every i in at..all_shelves.size { new_requests(orders, all_shelves[i].title) == 0 }
     invariant every i in 0..at {
-      every offer in offers[i] { take_up(orders, offer, all_shelves[i], today) }
+      every offer in offers[i] { take_up(orders, offer, all_shelves[i]) }
     }
 
-    added = replacements.requests(shelf, offers[at], today)
+    added = replacements.requests(shelf, offers[at])
     prove every i, other in all_shelves {
       new_requests(added, other.title) == if i == at { added.size } else { 0 }
     }
