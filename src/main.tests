@@ -243,6 +243,15 @@ test "a replacement isn't left waiting at a library that's closed until the grou
   })
 }
 
+test "one copy that's being lost doesn't keep a group from the rest of its set" {
+  with_group(8, 25, () => {
+    Peers.lend(town_loan("t1", due: 20, used: 2))
+    Peers.shelve("town", "first", 20)
+    run_daily(2)
+    expect Peers.requests.size == 7
+  })
+}
+
 test "a refused renewal brings a request, which is canceled if the renewal works later" {
   with_group(1, 12, () => {
     Peers.lend(FakeLoan { ..town_loan("t1", due: 3), is_refused: true })
