@@ -506,6 +506,44 @@ test "whichever libraries are closed, a replacement can be collected as soon as 
   })
 }
 
+test "a group gets its whole set, and only a replacement has to come from another source" (
+  loans: [(Bool, Length, Used); 4],
+  more_copies: Few,
+  finishes: DayOfTerm,
+  stock: (Few, Few),
+) {
+  for name in ["town", "city"] { Peers.set_rules(name, HouseRules { loan_days: 40 }) }
+  with_group(4 + more_copies, finishes + 1, () => {
+    for at, (is_town, due, used) in loans {
+      Peers.lend(FakeLoan {
+        library: if is_town { "town" } else { "city" },
+        id: "a{at}",
+        due,
+        used,
+      })
+    }
+
+    Peers.shelve("town", "first", stock.0)
+    Peers.shelve("city", "first", stock.1)
+    run_daily(1)
+
+    // A library may add to the set, or replace the other's copies, but not its own.
+    for name in ["town", "city"] {
+      own = Peers.loans.filter(loan => loan.library == name)
+      others = Peers.loans.filter(loan => loan.library != name)
+      lasting = others.count(
+        loan => Peers.rules(loan.library).kept_until(loan.due, loan.used, 1) > finishes
+      )
+      allowed = 4 + more_copies - own.size - lasting
+      requested = Peers.requests.count(request => request.library == name)
+      expect requested <= allowed
+      expect requested == allowed
+        or Peers.stock[(Text(name), "first")] == 0
+        or Peers.requests.size == Peers.shortage(:holes, 1)
+    }
+  })
+}
+
 test "groups that share two titles have their books every day, past holidays and a card's expiry" {
   town = HouseRules { closes_at_weekends: true, holidays: [26, 29], renews_from: :due_date }
   Peers.set_rules("town", town)
