@@ -5,7 +5,7 @@
 - **What does a closed day stop?** We assume that a closed library renews nothing and takes no returns, and that it moves a due date on to its next open day.
 - **Can two groups read one title?** We allow it. Their needs add up on the days when both are reading, and the title's shortage is that of its worst day.
 - **What if the shortage shrinks after a request is placed?** Rule 4 can't hold at every instant, since a refused renewal may later succeed. The excess is canceled in the round that sees it, or once the library can be reached. That includes requests that staff placed by hand for a listed edition.
-- **May a replacement be the same edition from the same library?** We read the spec as saying no, while a copy of it there is being lost. If that's the only source, the title stays under "Running short", and its group goes without until the copy has gone back and another has come.
+- **May a replacement be the same edition from the same library?** We read the spec as saying no. That source is asked only for what the groups would lack even if its own copies were all kept. If it's the only one, the title stays under "Running short", and a reader goes without until the copy has gone back and another has come.
 
 ## Rules that must always hold
 1. A renewal that got no answer is checked before it's repeated, even after a crash, so no allowance is wasted.

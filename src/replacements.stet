@@ -26,6 +26,33 @@ fn horizon_for(lasts_until: Day, reading_ends: Day, today: Day, lead_days: Days)
   today + min(lead_days, (lasts_until - today) / 2)
 }
 
+// How many more copies a source may supply for a day. A replacement is another edition or another
+// library's copy, so that's what would be lacking even if the source's own copies were all kept.
+pub spec fn room_on(source: Source, shelf: Shelf, day: Int) -> Int {
+  missing_on(shelf.title, shelf.last_days(), day)
+    - shelf.copies.count(
+      held => source.is_same(held.library, held.loan.edition) and held.kept_until < day
+    )
+    - shelf.requests.count(open => source.is_same(open.library, open.request.edition))
+}
+
+fn Source.is_same(self, library: Size, edition: Str) -> Bool {
+  library == @library and edition == @edition
+}
+
+// The most copies that may be requested from this source.
+fn Source.room(self, shelf: Shelf) -> Size {
+  claim every day in @opens..=@horizon { room_on(self, shelf, day) <= result }
+  claim result == 0 or any day in @opens..=@horizon { room_on(self, shelf, day) == result }
+
+  kept = shelf.copies.map(held => {
+    if @is_same(held.library, held.loan.edition) { @horizon } else { held.kept_until }
+  })
+
+  requested = shelf.requests.count(open => @is_same(open.library, open.request.edition))
+  max(shelf.title.shortage(kept, @opens, @horizon) - requested, 0)
+}
+
 // Whether a library's copy of an edition would cover a day that the open requests don't.
 pub spec fn would_help(source: Source, shelf: Shelf, library: Library, today: Day) -> Bool {
   library.is_current
@@ -34,11 +61,7 @@ pub spec fn would_help(source: Source, shelf: Shelf, library: Library, today: Da
     and (any day in source.opens..=source.horizon {
       missing_on(shelf.title, shelf.last_days(), day) > shelf.open_requests()
     })
-    and every held in shelf.copies {
-      held.kept_until >= source.horizon
-        or held.library != source.library
-        or held.loan.edition != source.edition
-    }
+    and any day in source.opens..=source.horizon { room_on(source, shelf, day) > 0 }
 }
 
 // Whether a source's days are those of a copy that's borrowed from this library today.
@@ -112,7 +135,7 @@ pub fn sources(shelf: Shelf, libraries: [Library], today: Day, lead_days: Days) 
       opens = library.policy.calendar.open_on_or_after(today)
       source = Source { library: position, edition, opens, lasts_until, horizon }
       is_short = shelf.title.shortage(kept, opens, horizon) > shelf.open_requests()
-      if is_short and not is_being_lost(shelf, source) { found.push(source) }
+      if is_short and source.room(shelf) > 0 { found.push(source) }
     }
   }
 
@@ -127,13 +150,13 @@ fn Source.delay(self, shelf: Shelf, today: Day) -> Int {
   if shelf.title.shortage(shelf.last_days(), today, @opens - 1) > 0 { @opens - today } else { 0 }
 }
 
-// A replacement is another edition or another library's copy, and never more of what's going back.
-fn is_being_lost(shelf: Shelf, source: Source) -> Bool {
-  shelf.copies.any(held => {
-    held.library == source.library
-      and held.loan.edition == source.edition
-      and held.kept_until < source.horizon
-  })
+// With `added` more requests, each day that the offer is meant for has those that it lacks, or else
+// at least as many were added as the source has and may supply.
+pub spec fn is_taken_up(offer: Offer, shelf: Shelf, added: Int) -> Bool {
+  every day in offer.source.opens..=offer.source.horizon {
+    missing_on(shelf.title, shelf.last_days(), day) <= shelf.open_requests() + added
+      or min(offer.available, room_on(offer.source, shelf, day)) <= added
+  }
 }
 
 // The requests to place, taking what's needed from each offer in turn.
@@ -145,13 +168,7 @@ pub fn requests(shelf: Shelf, offers: [Offer]) -> List<Order> {
     }
   }
 
-  // If an offer has enough copies, no day that it's meant for is left short.
-  claim every offer in offers {
-    every day in offer.source.opens..=offer.source.horizon {
-      min(missing_on(shelf.title, shelf.last_days(), day), offer.available)
-        <= shelf.open_requests() + result.size
-    }
-  }
+  claim every offer in offers { is_taken_up(offer, shelf, result.size) }
 
   // Each is for an edition that its library has offered.
   claim every order in result {
@@ -166,7 +183,7 @@ pub fn requests(shelf: Shelf, offers: [Offer]) -> List<Order> {
   for offer in offers {
     shortage = shelf.title.shortage(shelf.last_days(), offer.source.opens, offer.source.horizon)
     wanted = shortage - shelf.open_requests() - orders.size
-    for _ in 0..min(wanted, offer.available) {
+    for _ in 0..min(wanted, min(offer.available, offer.source.room(shelf))) {
       orders.push(Order { library: offer.source.library, change: :request(offer.source.edition) })
     }
   }

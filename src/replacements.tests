@@ -25,8 +25,9 @@ fn town_until(due: Int) -> Library { library("town", [loan("a", due, 2)]) }
 test "a copy that can't be kept is replaced from another library, or by another edition" {
   expect requested(holes(1, finishes: 20), [town_until(20), library("city")]).is_empty()
   expect requested(holes(1, finishes: 21), [town_until(20), library("city")]) == ["first at city"]
+  expect requested(holes(1, finishes: 21), [town_until(20)]) == ["second at town"]
   expect requested(holes(9, finishes: 21), [town_until(20), library("city")])
-    == ["first at city", "second at town", "second at city"]
+    == ["first at town", "first at city", "second at town", "second at city"]
 }
 
 test "a replacement that wouldn't last to the end waits until the loss is near" {
@@ -47,7 +48,8 @@ test "the source that lasts longest is preferred, and an expired card isn't used
   city.policy.card_expires = march(15)
   expect requested(holes(1, finishes: 30), [town_until(5), city]) == ["second at town"]
   city.policy.card_expires = march(0)
-  expect requested(holes(9, finishes: 30), [town_until(5), city]) == ["second at town"]
+  expect requested(holes(9, finishes: 30), [town_until(5), city])
+    == ["first at town", "second at town"]
 }
 
 test "nothing is requested for a group that's far off or has finished" {

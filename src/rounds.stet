@@ -103,13 +103,8 @@ spec fn are_within_shortage(orders: [Order], shelf: Shelf, today: Day) -> Bool {
   }
 }
 
-// With these orders, each day that the offer is meant for has the requests that it lacks, or at
-// least as many as were offered.
 spec fn take_up(orders: [Order], offer: Offer, shelf: Shelf) -> Bool {
-  every day in offer.source.opens..=offer.source.horizon {
-    min(missing_on(shelf.title, shelf.last_days(), day), offer.available)
-      <= shelf.open_requests() + new_requests(orders, shelf.title)
-  }
+  replacements.is_taken_up(offer, shelf, new_requests(orders, shelf.title))
 }
 
 fn Round.offer(self, source: Source) -> Offer {
