@@ -6,7 +6,7 @@ import server/scenarios {
   run_command, set_peer, set_peer_behavior, write_file,
 }
 import ./house_rules { CountsFrom, HouseRules }
-import ./world { Book, FakeGroup, FakeLoan, World }
+import ./world { Book, FakeGroup, FakeLoan, FakeRequest, World }
 
 with scenarios
 with Peers = World {}
@@ -325,6 +325,19 @@ test "an unanswered request isn't made elsewhere while its library is down" {
     set_peer("town", :down)
     expect first.wait_for_exit(10m) == 1 and run_command("books").exit_code == 1
     expect open_requests() == ["first at town"]
+  })
+}
+
+test "a cancellation that can't be checked doesn't cost the group its other request" {
+  with_group(1, 20, () => {
+    Peers.hold(FakeRequest { library: "town", id: "waiting", edition: "first", day: 1 })
+    Peers.hold(FakeRequest { library: "city", id: "arrived", edition: "second", day: -1 })
+    set_peer_behavior("town", Behavior { path: "/cancellations", response: :late(10s) })
+    first = start_command("books")
+    wait(1m)
+    set_peer("town", :down)
+    expect first.wait_for_exit(10m) == 1 and run_command("books").exit_code == 1
+    expect open_requests() == ["second at city"]
   })
 }
 

@@ -78,6 +78,8 @@ fn World.renew(edit self, library: Str, id: Str, today: Int) -> FakeResponse {
 
 pub fn World.lend(edit self, take loan: FakeLoan) { @loans.push(loan) }
 
+pub fn World.hold(edit self, take request: FakeRequest) { @requests.push(request) }
+
 pub fn World.shelve(edit self, library: Str, edition: Str, copies: Int) {
   @stock[(Text(library), Text(edition))] = copies
 }
