@@ -341,6 +341,19 @@ test "a cancellation that can't be checked doesn't cost the group its other requ
   })
 }
 
+test "whatever fails, only the requests that the groups can do without are canceled" {
+  with_group(1, 20, () => {
+    for name in ["town", "city"] {
+      Peers.hold(FakeRequest { library: name, id: name, edition: "first", day: 1 })
+    }
+
+    _ = simulate(() => run_command("books"))
+    expect not Peers.requests.is_empty()
+    run_daily(1)
+    expect Peers.requests.size == 1 and Peers.requests_made == 0
+  })
+}
+
 test "whatever fails, as many copies are requested as are lacking" {
   with_group(3, 20, () => {
     Peers.lend(town_loan("t1", due: 3))

@@ -1,4 +1,4 @@
-import ./accounts { Request }
+import ./accounts { Change, Request }
 import ./dates { march, march_date }
 import ./memory { Memory }
 import ./samples { holes, library, loan }
@@ -69,6 +69,31 @@ test "requests at a library that's down still count, even unanswered ones" {
 test "nothing is requested while an account has never been read" {
   unread = Library { ..library("city"), memory: Memory(), is_current: false }
   expect requested(holes(2, finishes: 20), [library("town"), unread]).is_empty()
+}
+
+type Few = Int where 0 <= it <= 3
+
+test "however the unchecked changes turned out, no request that's needed is canceled" (
+  copies: Few,
+  at_town: Few,
+  at_city: Few,
+  unchecked_cancellations: Few,
+  unchecked_requests: Few,
+) {
+  requests = List.filled_by(3, at => Request { id: "r{at}", edition: "first" })
+  var city = library("city", [], requests[..at_city])
+  canceling = requests[..min(unchecked_cancellations, at_city)]
+  city.memory.note_sending(canceling.map(request => Change.cancel(request.id)))
+  city.memory.note_sending(List.filled(unchecked_requests, Change.request("first")))
+  city.is_current = false
+  libraries = [library("town", [], requests[..at_town]), city]
+  shelf = shelf_of(holes(u16(copies), finishes: 20), libraries, 1)
+  canceled = cancellations(shelf, shelf.requests.filter(open => open.library == 0), march(1)).size
+
+  // At worst, each cancellation was made and none of the requests was.
+  left = at_town - canceled + at_city - canceling.size
+  expect canceled == 0 or left >= copies
+  expect canceled == at_town or left <= copies
 }
 
 test "a request that's no longer needed is canceled, and a copy that has arrived is kept" {
