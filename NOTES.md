@@ -27,7 +27,7 @@
 - Sources are tried by how long their copies would last, then in the config's order of editions and libraries. But libraries that stay closed until after the shortage has begun come last, in the order that they open, and are asked only for what's lacking from then on. Only copies that are on the shelf are requested.
 - Requests and cancellations are sent on closed days too. Requests whose copies have arrived are canceled last.
 - From a card's last open day on, the requests for the groups' books at that library are canceled, so that they can be made elsewhere. So is a request at a library that stays closed for as long as its title is short.
-- For a library that can't be reached, its last reading stands in, and its unchecked requests count as open. Its copies don't make another library's too spare to renew, and while the groups rely on one of them, that title's spare copies are kept to their last days.
+- For a library that can't be reached, its last reading stands in, and its unchecked requests count as open. But no request is canceled in favor of one that's unchecked, or whose own cancellation is. Its copies don't make another library's too spare to renew, and while the groups rely on one of them, that title's spare copies are kept to their last days.
 - Nothing is requested anywhere while some library has no reading, new or saved, since its requests are unknown.
 - A damaged or unreadable file in state/ is left alone, and no change is sent to its library. Its account is still read, after `settle_seconds`, and stands in as a last reading does. Removing the file, or renaming a library, is safe once `settle_seconds` have passed since the last call.
 - A book whose edition isn't in the config is never renewed or canceled, but is listed for collection and return.

@@ -191,15 +191,34 @@ pub fn requests(shelf: Shelf, offers: [Offer]) -> List<Order> {
   orders
 }
 
+// The requests that are open however the unchecked changes turned out. `Shelf.open_requests` counts
+// all that might be, which is right for placing more but not for canceling any.
+pub fn sure_requests(shelf: Shelf, libraries: [Library]) -> Size {
+  claim result <= shelf.requests.size
+  claim if every library in libraries { library.memory.unchecked.is_empty() } {
+    result == shelf.requests.size
+  }
+
+  shelf.requests.count(open => {
+    not libraries[open.library].memory.unchecked.has(:cancel(open.request.id))
+  })
+}
+
 // Cancels the requests that exceed the shortage, as far as `cancelable` allows. Those whose copies
 // have arrived go last.
-pub fn cancellations(shelf: Shelf, cancelable: [OpenRequest], today: Day) -> List<Order> {
-  claim result.size == min(max(shelf.open_requests() - shelf.shortage(today), 0), cancelable.size)
+pub fn cancellations(
+  shelf: Shelf,
+  cancelable: [OpenRequest],
+  libraries: [Library],
+  today: Day,
+) -> List<Order> {
+  claim result.size
+    == min(max(sure_requests(shelf, libraries) - shelf.shortage(today), 0), cancelable.size)
   claim every order in result {
     any open in cancelable { cancels(order, open) }
   }
 
-  excess = max(shelf.open_requests() - shelf.shortage(today), 0)
+  excess = max(sure_requests(shelf, libraries) - shelf.shortage(today), 0)
   cancelable
     .sorted_by(open => open.request.collect_by is not none)
     .first_items(excess)

@@ -88,7 +88,8 @@ test "however the unchecked changes turned out, no request that's needed is canc
   city.is_current = false
   libraries = [library("town", [], requests[..at_town]), city]
   shelf = shelf_of(holes(u16(copies), finishes: 20), libraries, 1)
-  canceled = cancellations(shelf, shelf.requests.filter(open => open.library == 0), march(1)).size
+  cancelable = shelf.requests.filter(open => open.library == 0)
+  canceled = cancellations(shelf, cancelable, libraries, march(1)).size
 
   // At worst, each cancellation was made and none of the requests was.
   left = at_town - canceled + at_city - canceling.size
@@ -100,7 +101,7 @@ test "a request that's no longer needed is canceled, and a copy that has arrived
   arrived = Request { id: "arrived", edition: "first", collect_by: march_date(9) }
   town = library("town", [], [arrived, Request { id: "waiting", edition: "second" }])
   shelf = shelf_of(holes(1, finishes: 20), [town], 1)
-  expect cancellations(shelf, shelf.requests, march(1)).map(order => order.change)
+  expect cancellations(shelf, shelf.requests, [town], march(1)).map(order => order.change)
     == [:cancel("waiting")]
-  expect cancellations(shelf, shelf.requests, march(21)).size == 2
+  expect cancellations(shelf, shelf.requests, [town], march(21)).size == 2
 }

@@ -76,7 +76,7 @@ spec fn Round.is_renewal(
 fn Round.cancellations(self, shelf: Shelf, libraries: [Library], today: Day) -> List<Order> {
   // A round goes on canceling for as long as there's an excess, and a request that it may try.
   claim every open in shelf.requests {
-    if shelf.open_requests() > shelf.shortage(today)
+    if replacements.sure_requests(shelf, libraries) > shelf.shortage(today)
         and @visits[open.library].may_try(:cancel(open.request.id)) {
       not result.is_empty()
     }
@@ -87,7 +87,11 @@ fn Round.cancellations(self, shelf: Shelf, libraries: [Library], today: Day) -> 
 
   // Any excess that's left after these is seen in the next step.
   stranded = replacements.cancel_stranded(shelf, cancelable, libraries, today)
-  if stranded.is_empty() { replacements.cancellations(shelf, cancelable, today) } else { stranded }
+  if stranded.is_empty() {
+    replacements.cancellations(shelf, cancelable, libraries, today)
+  } else {
+    stranded
+  }
 }
 
 spec fn new_requests(orders: [Order], title: Title) -> Int {
