@@ -95,6 +95,19 @@ test "a library that's down doesn't stop another's renewals" {
   })
 }
 
+test "a spare copy is renewed or kept when the other's renewal keeps failing" {
+  (town_due, due, renewals) = each((1, 1, 1), (3, 9, 0))
+  with_group(1, 24, () => {
+    Peers.lend(town_loan("t1", town_due))
+    Peers.lend(FakeLoan { library: "city", id: "c1", due, used: 1 })
+    set_peer_behavior("town", Behavior { path: "/renewals", response: :status(500) })
+    run = run_command("books")
+    expect Peers.renewals.size == renewals
+    expect not run.stdout.lines()
+      .any(line => line.contains("c1") and line.contains("no longer needed"))
+  })
+}
+
 test "libraries are worked on at the same time" {
   with_group(2, 12, () => {
     Peers.lend(town_loan("t1", due: 3))
