@@ -583,6 +583,40 @@ test "a group gets its whole set, and only a replacement has to come from anothe
   })
 }
 
+type Soon = Int where 1 <= it <= 5
+
+test "however a renewal fails, the groups keep all that the other copies can give them" (
+  loans: [(Bool, Soon, Used, Bool); 5],
+  copies: Few,
+  finishes: DayOfTerm,
+  way_to_fail: Few,
+) {
+  set_time_limit(120s)
+  refusal_status = [u16(200), 403, 409, 500][way_to_fail]
+  with_group(copies, finishes, () => {
+    for at, (is_town, due, used, is_failing) in loans {
+      library = if is_town { "town" } else { "city" }
+      is_refused = is_failing and not Peers.rules(library).can_wait(due, 1)
+      Peers.lend(FakeLoan { library, id: "a{at}", due, used, is_refused, refusal_status })
+    }
+
+    best_last_days = Peers.loans.map(loan => {
+      if loan.is_refused {
+        loan.due
+      } else {
+        Peers.rules(loan.library).kept_until(loan.due, loan.used, 1)
+      }
+    })
+
+    run = start_command("books")
+    _ = run.wait_for_exit(1h)
+    Peers.run_errands(run.stdout(), 1)
+    for day, lacking in Peers.outlook(:holes, 1) {
+      expect day == 1 or lacking == max(copies - best_last_days.count(last => last >= day), 0)
+    }
+  })
+}
+
 test "groups that share two titles have their books every day, past holidays and a card's expiry" {
   town = HouseRules { closes_at_weekends: true, holidays: [26, 29], renews_from: :due_date }
   Peers.set_rules("town", town)

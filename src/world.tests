@@ -13,6 +13,7 @@ pub data FakeLoan {
   due: Int,
   used: Int = 0,
   is_refused: Bool = false,
+  refusal_status: u16 = 409,
   is_renewable: Bool = true,
   is_stuck: Bool = false,      // A renewal is used up, but the due date stays.
   is_unchecked: Bool = false,  // A renewal has come since the account was last read.
@@ -69,7 +70,7 @@ fn World.renew(edit self, library: Str, id: Str, today: Int) -> FakeResponse {
   )
 
   loan.is_unchecked = true
-  if loan.is_refused { return FakeResponse { status: 409 } }
+  if loan.is_refused { return FakeResponse { status: loan.refusal_status } }
   if not loan.is_stuck { loan.due = due }
   loan.used += 1
   @renewals.push((id, today))
