@@ -17,9 +17,10 @@
 
 ## Other rules
 - A copy that's due on the day that its group finishes is kept long enough.
-- The groups rely on the copies that last longest. The rest are spare: they aren't renewed, and are listed for return at once, unless a library can't be reached (see below).
+- The groups rely on the copies that last longest. The rest are spare: they aren't renewed, and are listed for return at once, unless a renewal is failing or a library can't be reached (see below).
 - An overdue copy that's still needed is renewed if the library allows it. From its last day on, an unrenewed copy isn't counted on. If it can't be renewed, and its title is short today, it's listed as "still needed, but can't be kept".
 - A refused renewal is tried again in each later round. Until it succeeds, the copy counts as lost on its due date.
+- If a round's tries leave a due date where it was, for any reason, that copy doesn't make another too spare to renew. While the groups count on a renewal whose time has come, that title's spare copies are kept to their last days.
 - If a library uses up a renewal without moving the due date, that loan isn't renewed again at that date.
 - A change that gets no answer is sent at most three times in a round. After that, or a refusal, a request goes to the next source.
 - A title is requested only once one of its groups is reading, or starts within `lead_days`. A group with no copies yet gets its whole set this way.

@@ -12,18 +12,29 @@ type Reason = not_needed | in_use(until: Day) | not_renewed_yet | cannot_be_kept
 // How a title's groups stand today, with the copies that they rely on.
 type Supply = short | unconfirmed | enough
 
+// Whether the groups rely on a copy that couldn't be checked, or on a renewal that's late.
+fn is_unconfirmed(held: BorrowedCopy, library: Library, today: Day) -> Bool {
+  claim result
+    == (held.needed_until is some(until)
+      and (not library.is_current
+        or (min(until, held.kept_until) > held.return_by
+          and library.policy.calendar.open_days_after(today, held.return_by)
+            <= library.policy.retry_days)))
+
+  if not library.is_current { return held.needed_until is not none }
+  counts_on_renewal = held.is_needed_longer() and held.kept_until > held.return_by
+  counts_on_renewal and today >= library.policy.first_try(held.return_by)
+}
+
 fn supply_of(shelf: Shelf, libraries: [Library], today: Day) -> Supply {
   proved require every held in shelf.copies { held.library < libraries.size }
   claim (result is :enough)
-    == (missing_on(shelf.title, shelf.last_days(), today) <= 0 and every held in shelf.copies {
-      held.needed_until is none or libraries[held.library].is_current
-    })
+    == (missing_on(shelf.title, shelf.last_days(), today) <= 0
+      and every held in shelf.copies { not is_unconfirmed(held, libraries[held.library], today) })
 
   if shelf.title.shortage(shelf.last_days(), today, today) > 0 { return :short }
-  relies_on_old_reading = shelf.copies.any(
-    held => held.needed_until is not none and not libraries[held.library].is_current
-  )
-  if relies_on_old_reading { :unconfirmed } else { :enough }
+  is_in_doubt = shelf.copies.any(held => is_unconfirmed(held, libraries[held.library], today))
+  if is_in_doubt { :unconfirmed } else { :enough }
 }
 
 // A book's last day is within the notice, and a renewal couldn't wait any longer. That's so on its
@@ -68,7 +79,7 @@ fn Reason.note(self) -> Text {
     :in_use(until) => "in use until {short_date(until)}"
     :not_renewed_yet => "still needed, but not renewed yet"
     :cannot_be_kept => "still needed, but can't be kept"
-    :in_reserve => "keep it until then, since other copies couldn't be checked"
+    :in_reserve => "keep it until then, since other copies may fall through"
   }
 }
 

@@ -10,6 +10,8 @@ pub data Library {
   memory: Memory,
   // Whether the account has been read in this round, and since the last change was sent.
   is_current: Bool = false,
+  // The loans whose renewals this round has finished trying, and whose due dates haven't moved.
+  stalled: Set<Text> = Set(),
 }
 
 // Whether the library might renew a loan, leaving aside its calendar and its allowance.

@@ -24,7 +24,7 @@ fn desk_for(folder: Path, given: LibraryConfig) -> Desk {
 
 fn today_in(local: Zone) -> Day { local.to_local(Clock.now()).date.day_number() }
 
-fn Round.libraries(self) -> List<Library> { @visits.map(visit => visit.desk.library) }
+fn Round.libraries(self) -> List<Library> { @visits.map(visit => visit.library()) }
 
 fn Round.renewals(self, libraries: [Library], today: Day) -> List<Order> {
   proved require share_no_edition(@config.titles) and libraries.size == @visits.size

@@ -7,7 +7,8 @@ import ./lending { Loan }
 import ./libraries { Library }
 import ./titles { Title, missing_on, share_no_edition }
 
-// A copy whose last day is today can be counted on only until its renewal has been tried.
+// A copy whose last day is today can be counted on only until its renewal has been tried. One whose
+// renewal has stalled is no reason to let another lapse, but isn't replaced until its last day.
 pub type Stage = before_renewing | after_renewing
 
 pub data BorrowedCopy {

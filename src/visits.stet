@@ -1,6 +1,7 @@
 // One round's dealings with one library. It counts the tries, so that every round comes to an end.
 import ./accounts { Change }
 import ./desks { Desk }
+import ./libraries { Library }
 
 // How often a change that gets no answer is sent in one round.
 const max_tries = 3
@@ -11,6 +12,7 @@ pub type Visit {
   pub readonly desk: Desk,
   tried: Map<Change, Progress> = Map(),
   stock: Map<Text, Size> = Map(),  // The editions that have been looked up.
+  stalled: Set<Text> = Set(),
 }
 
 pub fn Visit.begin(take desk: Desk) -> Visit {
@@ -23,6 +25,8 @@ pub fn Visit.begin(take desk: Desk) -> Visit {
 
   Visit { desk }
 }
+
+pub fn Visit.library(self) -> Library { Library { ..@desk.library, stalled: @stalled } }
 
 pub fn Visit.may_try(self, change: Change) -> Bool {
   @desk.library.is_current and @tried.get(change) is none | some(:unanswered(_))
@@ -41,6 +45,7 @@ pub fn Visit.stock_of(self, edition: Str) -> Size {
 
 pub fn Visit.carry_out(edit self, changes: [Change]) {
   if changes.is_empty() { return }
+  was_due = Map.of(@desk.library.memory.loans(), loan => (loan.id, loan.due))
   answers = @desk.carry_out(changes) catch e {
     return Log.line("{@desk.library.name}: stopping here for this round: {e}")
   }
@@ -61,6 +66,11 @@ pub fn Visit.carry_out(edit self, changes: [Change]) {
     } else {
       :given_up
     }
+  }
+
+  for loan in @desk.library.memory.loans() {
+    is_done_with = lacks_answer.has(:renew(loan.id)) and not @may_try(:renew(loan.id))
+    if is_done_with and was_due.get(loan.id) == loan.due { @stalled.add(loan.id) }
   }
 }
 

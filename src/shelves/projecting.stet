@@ -18,7 +18,11 @@ pub spec fn BorrowedCopy.is_projected(
   setback = library.memory.setback(@loan)
   unrenewed = min(@return_by, horizon)
   final_due = policy.due_on(horizon, @loan.due_day(), @loan.renewals_used, today)
-  has_time = @return_by > today or (@return_by == today and stage is :before_renewing)
+  has_time = match stage {
+    :before_renewing => @return_by >= today and not library.stalled.has(@loan.id)
+    :after_renewing => @return_by > today
+  }
+
   is_best_right = if not @loan.renewable or setback is some(:no_gain) {
     @best_until == unrenewed
   } else {
@@ -58,7 +62,7 @@ fn project(
   }
 
   is_out_of_time = match stage {
-    :before_renewing => return_by < today
+    :before_renewing => return_by < today or library.stalled.has(loan.id)
     :after_renewing => return_by <= today
   }
 
