@@ -329,6 +329,16 @@ test "if a library won't take a request, the next source is asked" {
   })
 }
 
+test "a refused request goes to a library that has already taken others" {
+  with_group(3, 20, () => {
+    Peers.shelve("town", "first", 1)
+    Peers.shelve("city", "first", 9)
+    set_peer_behavior("town", Behavior { path: "/requests", response: :status(409) })
+    run_daily(1)
+    expect open_requests() == List.filled(3, Text("first at city"))
+  })
+}
+
 test "an unanswered request isn't made elsewhere while its library is down" {
   with_group(1, 20, () => {
     for name in ["town", "city"] { Peers.shelve(name, "first", 1) }
