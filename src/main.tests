@@ -339,6 +339,16 @@ test "a refused request goes to a library that has already taken others" {
   })
 }
 
+test "a request that's accepted but doesn't show isn't sent again in that round" {
+  with_group(1, 20, () => {
+    Peers.shelve("town", "first", 9)
+    set_peer_behavior("town", Behavior { path: "/requests", response: :status(200) })
+    since = checkpoint()
+    run_daily(1)
+    expect since.outgoing_calls("POST /requests").size == 1
+  })
+}
+
 test "an unanswered request isn't made elsewhere while its library is down" {
   with_group(1, 20, () => {
     for name in ["town", "city"] { Peers.shelve(name, "first", 1) }
@@ -624,6 +634,35 @@ test "however a renewal fails, the groups keep all that the other copies can giv
     for day, lacking in Peers.outlook(:holes, 1) {
       expect day == 1 or lacking == max(copies - best_last_days.count(last => last >= day), 0)
     }
+  })
+}
+
+test "one round requests all that's lacking from the libraries that take requests" (
+  sources: [(Few, Few, Few); 3],
+  copies: Length,
+) {
+  set_time_limit(120s)
+  Peers.set_rules("county", HouseRules {})
+  with_group(copies, 20, () => {
+    var to_be_had = 0
+    for at, name in ["town", "city", "county"] {
+      (first, second, way_to_answer) = sources[at]
+      Peers.shelve(name, "first", first)
+      Peers.shelve(name, "second", second)
+      if way_to_answer < 2 {
+        to_be_had += first + second
+      } else {
+        status = if way_to_answer == 2 { u16(409) } else { 500 }
+        set_peer_behavior(
+          name,
+          Behavior { path: "/requests", response: :status(status) },
+          optional: true,
+        )
+      }
+    }
+
+    _ = start_command("books").wait_for_exit(2h)
+    expect Peers.requests.size == min(copies, to_be_had)
   })
 }
 
