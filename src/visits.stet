@@ -1,7 +1,8 @@
 // One round's dealings with one library. It counts the tries, so that every round comes to an end.
-import ./accounts { Change }
+import ./accounts { Answer, Change }
 import ./desks { Desk }
 import ./libraries { Library }
+import ./memory { Memory }
 
 // How often a change that gets no answer is sent in one round.
 const max_tries = 3
@@ -45,32 +46,44 @@ pub fn Visit.stock_of(self, edition: Str) -> Size {
 
 pub fn Visit.carry_out(edit self, changes: [Change]) {
   if changes.is_empty() { return }
-  was_due = Map.of(@desk.library.memory.loans(), loan => (loan.id, loan.due))
+  before = @desk.library.memory
   answers = @desk.carry_out(changes) catch e {
     return Log.line("{@desk.library.name}: stopping here for this round: {e}")
   }
 
   // Requests for several copies of an edition are one change, and count as one try.
-  var lacks_answer = Map<Change, Bool>()
-  for at, change in changes {
-    edit lacks = lacks_answer.get_or_insert(change, false)
-    lacks = lacks or answers[at] is :unanswered
-  }
+  var answers_to = Map<Change, List<Answer>>()
+  for at, change in changes { answers_to.get_or_insert(change, []).push(answers[at]) }
 
-  for change, lacks in lacks_answer {
-    times = if @tried.get(change) is some(:unanswered(earlier)) { earlier + 1 } else { 1 }
-    @tried[change] = if not lacks {
-      :answered
-    } else if times < max_tries {
-      :unanswered(times)
-    } else {
-      :given_up
+  for change, given in answers_to {
+    // Requests that all show in the account use up no try, since more may yet be needed.
+    if change is :request(edition)
+        and requested(@desk.library.memory, edition) >= requested(before, edition) + given.size {
+      continue
     }
+
+    @count_try(change, lacks_answer: given.has(:unanswered))
   }
 
+  was_due = Map.of(before.loans(), loan => (loan.id, loan.due))
   for loan in @desk.library.memory.loans() {
-    is_done_with = lacks_answer.has(:renew(loan.id)) and not @may_try(:renew(loan.id))
+    is_done_with = answers_to.has(:renew(loan.id)) and not @may_try(:renew(loan.id))
     if is_done_with and was_due.get(loan.id) == loan.due { @stalled.add(loan.id) }
+  }
+}
+
+fn requested(memory: Memory, edition: Str) -> Size {
+  memory.requests().count(request => request.edition == edition)
+}
+
+fn Visit.count_try(edit self, change: Change, lacks_answer: Bool) {
+  times = if @tried.get(change) is some(:unanswered(earlier)) { earlier + 1 } else { 1 }
+  @tried[change] = if not lacks_answer {
+    :answered
+  } else if times < max_tries {
+    :unanswered(times)
+  } else {
+    :given_up
   }
 }
 
