@@ -278,6 +278,19 @@ test "a refused renewal brings a request, which is canceled if the renewal works
   })
 }
 
+test "a refusal is remembered though its library goes down before the account is read" {
+  with_group(1, 12, () => {
+    Peers.lend(FakeLoan { ..town_loan("t1", due: 3), is_refused: true })
+    Peers.shelve("city", "first", 1)
+    set_peer_behavior("town", Behavior { path: "/renewals", delay: 10s })
+    first = start_command("books")
+    wait(5s)
+    set_peer_behavior("town", Behavior { path: "/account", response: :status(500) })
+    expect first.wait_for_exit(10m) == 1 and open_requests() == ["first at city"]
+    expect run_command("books").exit_code == 1 and open_requests() == ["first at city"]
+  })
+}
+
 test "a copy that the library won't extend is replaced, and costs at most one renewal" {
   is_renewable = each(false, true)
   with_group(1, 12, () => {
