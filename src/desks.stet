@@ -62,6 +62,9 @@ pub fn Desk.carry_out(edit self, changes: [Change]) -> List<Answer> {
 
   claim if succeeds { Api.account returned _ }
 
+  // However it ends, the next round will know all that this one does, unless the disk failed.
+  claim save(_, _) failed _ or (last save(_, saved) returned _ and saved == @library.memory)
+
   @library.is_current = false
   @library.memory.note_sending(changes)
   save(@file, @library.memory)
