@@ -71,10 +71,13 @@ pub fn Desk.carry_out(edit self, changes: [Change]) -> List<Answer> {
 
   answers = send_all(@api, changes)
   for at, change in changes {
+    invariant answers.has(:refused) or (last save(_, saved) returned _ and saved == @library.memory)
+
     Log.line("{@library.name}: {describe(change)}: {answers[at]}")
     if answers[at] is :refused { @library.memory.note_refusal(change) }
   }
 
+  if answers.has(:refused) { save(@file, @library.memory) }
   if answers.has(:unanswered) { @let_settle() }
   @read_account()
   answers
