@@ -776,6 +776,14 @@ test "a list that couldn't be sent is still printed, and is sent by the next run
   })
 }
 
+test "the volunteers get the list though the record of what they have can't be read" {
+  with_group(1, 2, () => {
+    write_file("books/state/delivered.txt/in-the-way", "")
+    run = run_command("books")
+    expect run.exit_code == 1 and Peers.lists == [run.stdout]
+  })
+}
+
 test "a worker checks every day, takes up a new config, and outlasts a broken one" {
   with_group(1, 2, () => {
     Peers.lend(town_loan("t1", due: 5))
