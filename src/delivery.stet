@@ -8,6 +8,11 @@ import web
 fn post_if_new(folder: Path, list: Str, url: Url) {
   claim before io.save(_, _) { web.Client.request returned _ }
 
+  // Nothing keeps the list from being sent, but knowing that they have it.
+  claim web.Client.request called
+    or web.site failed _
+    or (last io.read(_) returned had and had == list.bytes)
+
   file: Path = "{folder}/state/delivered.txt"
   delivered = io.read(file) catch io.Error { reason: :missing, .. } { List<u8>() }
   if delivered == list.bytes { return }
