@@ -34,4 +34,4 @@
 - A book whose edition isn't in the config is never renewed or canceled, but is listed for collection and return.
 - A library that's taken out of the config is no longer read, and its books leave the list.
 - With `--watch`, the config is read again before each round. If it's invalid, the earlier one stays in use.
-- If the reply from `volunteers_url` is lost, the list is sent again, so it may arrive twice.
+- If the reply from `volunteers_url` is lost, or `state/delivered.txt` can't be read, the list is sent again, so it may arrive twice.

@@ -14,8 +14,8 @@ fn post_if_new(folder: Path, list: Str, url: Url) {
     or (last io.read(_) returned had and had == list.bytes)
 
   file: Path = "{folder}/state/delivered.txt"
-  delivered = io.read(file) catch io.Error { reason: :missing, .. } { List<u8>() }
-  if delivered == list.bytes { return }
+  is_delivered = (io.read(file) == list.bytes) catch _ { false }
+  if is_delivered { return }
 
   body = json.object().put("text", list).finish()
   call = web.Request { method: "POST", body: :json(body), status_only: true }
