@@ -6,6 +6,11 @@
 - **Can two groups read one title?** We allow it. Their needs add up on the days when both are reading, and the title's shortage is that of its worst day.
 - **What if the shortage shrinks after a request is placed?** Rule 4 can't hold at every instant, since a refused renewal may later succeed. The excess is canceled in the round that sees it, or once the library can be reached. That includes requests that staff placed by hand for a listed edition.
 - **May a replacement be the same edition from the same library?** We read the spec as saying no. That source is asked only for what the groups would lack even if its own copies were all kept. If it's the only one, the title stays under "Running short", and a reader goes without until the copy has gone back and another has come.
+- **Should a request move when its library closes?** One that's already waiting stays where it is if the library opens before the shortage ends, so the group may go without until then. Moving it would give up its place, and the other library may refuse.
+- **When is a copy replaced if its renewal keeps failing?** A refusal brings a request at once. But if the library can't be reached, gives no answer, or has a damaged state file, the copy counts as renewable until its last day, so its replacement may come late. Asking sooner would place requests that are mostly canceled again.
+- **Should one unread library hold up all requests?** Until every library has been read once, nothing is requested anywhere, so a new library with a missing token stops all replacements. The alternative is to risk rule 4.
+- **What about the books of a library that's taken out of the config?** They leave the list with no warning, and the exit code is 0. The alternative is to go on listing its last reading until its state file is removed.
+- **May one failing library hold up the others?** Each step waits for all of them, so unanswered calls at one delay the next step everywhere, and the list, by its `settle_seconds` for each try. That's minutes by default, but the setting allows a whole day, in which the other readings would go stale.
 
 ## Rules that must always hold
 1. A renewal that got no answer is checked before it's repeated, even after a crash, so no allowance is wasted.
