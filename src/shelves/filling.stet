@@ -124,7 +124,6 @@ fn add_loans(
   library = libraries[position]
   loans = library.memory.loans()
   for done, loan in loans {
-    invariant every shelf in shelves { shelf.is_projected(libraries, today, stage) }
     invariant every at, shelf in shelves {
       gained_loans(shelf, (old shelves)[at], position, loans[..done])
     }
