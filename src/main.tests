@@ -1,4 +1,5 @@
 // These tests run the real main on a simulated machine, against the libraries in world.tests.
+import json
 import sim
 import tasks
 import server/scenarios {
@@ -868,5 +869,130 @@ test "a mistake in the config is reported" {
       run = run_command("books")
       expect run.exit_code == 2 and run.stderr.contains(mistake.message)
     }
+  })
+}
+
+// A day of January 2027, as the fake libraries count it. 32 is the first of February.
+fn january(day: Int) -> Int { day - 59 }
+
+// Runs a story on Thursday the 7th of January.
+fn in_january(story: fn()) {
+  with_world(() => {
+    move_clock(24h * (january(7) - 1))
+    story()
+  })
+}
+
+const otters_read_holes = `{"title": "Holes", "editions": ["x", "y"], "groups": [`
+  + `{"name": "Otters", "copies": 1, "starts": "2027-01-02", "finishes": "2027-02-16"}]}`
+
+// Writes a config whose libraries have no tokens, and so can't be read.
+fn configure(names: [Str], title: Str = "") {
+  entries = names.map(name => {
+    json.object()
+      .put("name", name)
+      .put("url", "https://library.example/api")
+      .put("loan_days", 21)
+      .put("renewal_days", 21)
+      .put("max_renewals", 0)
+      .put("settle_seconds", 1)
+      .finish()
+  })
+
+  write_file("books/config.json", "\{\"libraries\": [{entries.join(",")}], \"titles\": [{title}]}")
+}
+
+// Writes a library's state file. A loan is an id, an edition and a due date, and a request is an
+// edition.
+fn save_reading(name: Str, loans: [(Str, Str, Str)], requests: [Str] = []) {
+  loans_json = loans.map(((id, edition, due)) => {
+    json.object()
+      .put("id", id)
+      .put("edition", edition)
+      .put("due", due)
+      .put("renewals_used", 0)
+      .finish()
+  })
+
+  requests_json = List.filled_by(requests.size, at => {
+    json.object().put("id", "R{at + 1}").put("edition", requests[at]).finish()
+  })
+
+  account = json.object().raw_list("loans", loans_json).raw_list("requests", requests_json).finish()
+  write_file(
+    "books/state/{name}.json",
+    "\{\"account\": {account}, \"unchecked\": [], \"setbacks\": \{}}",
+  )
+}
+
+test "a dropped library's loans are all listed, and count for no group" {
+  in_january(() => {
+    configure([], otters_read_holes)
+    loans: [(Str, Str, Str)] = [
+      ("T1", "x", "2027-01-09"),
+      ("T2", "atlas", "2027-01-05"),
+      ("T3", "y", "2027-03-01"),
+    ]
+    save_reading("Town", loans, ["y"])
+    run = run_command("books")
+    expect run.stdout == """
+      Library errands for Thursday 7 January 2027
+
+      At Town
+        This library is no longer in the config, so this may be out of date.
+        Return atlas, copy T2, now (the last day was Tue 5 Jan): no longer renewed
+        Return Holes (x), copy T1, by Sat 9 Jan: no longer renewed
+        Return Holes (y), copy T3, by Mon 1 Mar: no longer renewed
+        Cancel 1 request there by hand.
+
+      Running short
+        Holes: up to 1 copy from Thu 7 Jan, 0 requested
+
+      """
+    expect run.exit_code == 0 and run.stderr.contains("Town.json")
+  })
+}
+
+test "a dropped library has a section if it had requests or its file can't be read, but not if it's empty" {
+  in_january(() => {
+    configure([])
+    save_reading("Town", [], ["x", "x"])
+    save_reading("Village", [])
+    write_file(each("books/state/City.json", "books/state/City.json/in-the-way"), "\{")
+    run = run_command("books")
+    expect run.stdout == """
+      Library errands for Thursday 7 January 2027
+
+      At City
+        This library is no longer in the config, so this may be out of date.
+        The account couldn't be checked, so this may be out of date or incomplete.
+
+      At Town
+        This library is no longer in the config, so this may be out of date.
+        Cancel 2 requests there by hand.
+
+      """
+    expect run.exit_code == 0 and not run.stderr.contains("Village")
+    expect run.stderr.contains("City.json") and run.stderr.contains("Town.json")
+  })
+}
+
+test "dropped libraries come after those in the config" {
+  in_january(() => {
+    configure(["Village"])
+    save_reading("City", [("C1", "x", "2027-01-07")])
+    run = run_command("books")
+    expect run.stdout == """
+      Library errands for Thursday 7 January 2027
+
+      At Village
+        The account couldn't be checked, so this may be out of date or incomplete.
+
+      At City
+        This library is no longer in the config, so this may be out of date.
+        Return x, copy C1, by Thu 7 Jan: no longer renewed
+
+      """
+    expect run.exit_code == 1 and run.stderr.contains("City.json")
   })
 }
