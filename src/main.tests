@@ -996,3 +996,39 @@ test "dropped libraries come after those in the config" {
     expect run.exit_code == 1 and run.stderr.contains("City.json")
   })
 }
+
+test "however libraries leave and rejoin the config, a book is listed from its last day on" (
+  loans: [(Used, Length, Bool); 4],
+  edits: [(Few, [Bool; 3]); 4],
+  copies: Few,
+) {
+  set_time_limit(120s)
+  names: List<Text> = ["town", "city", "county"]
+  Peers.set_rules("county", HouseRules {})
+  with_group(copies, 30, () => {
+    for at, (library, due, is_for_group) in loans {
+      edition = if is_for_group { "first" } else { "atlas" }
+      Peers.lend(FakeLoan { library: names[library], id: "a{at}", edition, due })
+    }
+
+    run_daily(1)
+    var today = 2
+    for (gap, is_out) in edits {
+      move_clock(24h * 2 * gap)
+      today += 2 * gap
+      left_out = [0, 1, 2].filter(at => is_out[at]).map(at => names[at])
+      write_file("books/config.json", Peers.config_json(without: left_out))
+      saved = left_out.map(name => read_file("books/state/{name}.json"))
+      since = checkpoint()
+      run = run_command("books")
+      for loan in Peers.loans {
+        expect Peers.rules(loan.library).last_day(loan.due) > today
+          or run.stdout.contains("copy {loan.id},")
+      }
+
+      expect run.exit_code == 0
+      expect since.outgoing_calls("").all(call => not left_out.has(call.peer))
+      expect left_out.map(name => read_file("books/state/{name}.json")) == saved
+    }
+  })
+}

@@ -242,10 +242,11 @@ fn World.title_json(self, book: Book) -> Text {
     .finish()
 }
 
-pub fn World.config_json(self) -> Text {
+pub fn World.config_json(self, without: [Text] = []) -> Text {
+  names = @libraries.keys().filter(name => not without.has(name))
   json.object()
     .put("volunteers_url", "{peer_address("volunteers")}/chat")
-    .raw_list("libraries", @libraries.map((name, rules) => rules.config_json(name)))
+    .raw_list("libraries", names.map(name => @rules(name).config_json(name)))
     .raw_list("titles", Book.all.map(book => @title_json(book)))
     .finish()
 }
