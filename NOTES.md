@@ -9,7 +9,6 @@
 - **Should a request move when its library closes?** One that's already waiting stays where it is if the library opens before the shortage ends, so the group may go without until then. Moving it would give up its place, and the other library may refuse.
 - **When is a copy replaced if its renewal keeps failing?** A refusal brings a request at once. But if the library can't be reached, gives no answer, or has a damaged state file, the copy counts as renewable until its last day, so its replacement may come late. Asking sooner would place requests that are mostly canceled again.
 - **Should one unread library hold up all requests?** Until every library has been read once, nothing is requested anywhere, so a new library with a missing token stops all replacements. The alternative is to risk rule 4.
-- **What about the books of a library that's taken out of the config?** They leave the list with no warning, and the exit code is 0. The alternative is to go on listing its last reading until its state file is removed.
 - **May one failing library hold up the others?** Each step waits for all of them, so unanswered calls at one delay the next step everywhere, and the list, by its `settle_seconds` for each try. That's minutes by default, but the setting allows a whole day, in which the other readings would go stale.
 
 ## Rules that must always hold
@@ -18,7 +17,7 @@
 3. A book that a group still needs is renewed as late as possible, with days left to try again.
 4. Open requests for a title never exceed its projected shortage.
 5. When a copy can't be kept until its group finishes, another edition or another library's copy is requested.
-6. No book becomes overdue without being on the volunteers' list.
+6. No book that we know of becomes overdue without being on the volunteers' list, even once its library leaves the config.
 
 ## Other rules
 - A copy that's due on the day that its group finishes is kept long enough.
@@ -37,6 +36,8 @@
 - Nothing is requested anywhere while some library has no reading, new or saved, since its requests are unknown.
 - A damaged or unreadable file in state/ is left alone, and no change is sent to its library. Its account is still read, after `settle_seconds`, and stands in as a last reading does. Removing the file, or renaming a library, is safe once `settle_seconds` have passed since the last call.
 - A book whose edition isn't in the config is never renewed or canceled, but is listed for collection and return.
-- A library that's taken out of the config is no longer read, and its books leave the list.
+- A dropped library (README.md) is listed after the configured ones, in order of name, with capitals first. Every loan in its last reading is to be returned by its due date, however far off, and the reading's requests are to be canceled by hand. With neither, it has no section. If its file is damaged or unreadable, its section says that the account couldn't be checked.
+- A dropped library is never called, its file is left alone, its copies and requests count for no group, and it doesn't affect the exit code. A file whose name no library could have, such as `._Town.json`, is ignored.
+- If state/ can't be listed, the list warns that it may be incomplete, and the exit code is 1.
 - With `--watch`, the config is read again before each round. If it's invalid, the earlier one stays in use.
 - If the reply from `volunteers_url` is lost, or `state/delivered.txt` can't be read, the list is sent again, so it may arrive twice.

@@ -12,7 +12,7 @@ import ./titles { Title, share_no_edition }
 type LibraryName = Text
   where is_file_name(it), "must be a name without slashes or a dot at the start"
 
-fn is_file_name(name: Str) -> Bool {
+pub fn is_file_name(name: Str) -> Bool {
   not name.is_blank() and not name.starts_with(".") and not name.contains("/")
 }
 

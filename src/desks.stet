@@ -123,7 +123,9 @@ fn Desk.read_account(edit self) {
   @library.is_current = true
 }
 
-fn load(file: Path) -> Memory {
+pub fn state_file(folder: Path, library: Str) -> Path { "{folder}/state/{library}.json" }
+
+pub fn load(file: Path) -> Memory {
   saved = io.read(file) catch io.Error { reason: :missing, .. } { return Memory() }
   json.decode_saved<Memory>(saved) catch e { fail error.other("{file.display()} is damaged: {e}") }
 }

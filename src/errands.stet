@@ -2,6 +2,7 @@
 import printf
 import zone
 import ./calendar { Day }
+import ./dropped { DroppedLibrary }
 import ./lending { Days, Loan, Policy }
 import ./libraries { Library }
 import ./shelves { BorrowedCopy, Shelf }
@@ -124,6 +125,8 @@ fn Trip.add_return(edit self, book: Str, loan: Loan, by: Day, note: Str) {
   @give_back.push(Errand { by, what: "{book}, copy {loan.id},", note })
 }
 
+fn book_name(title: Title, edition: Str) -> Text { "{title.name} ({edition})" }
+
 fn readers(title: Title, today: Day) -> Text {
   names = title.groups.filter(group => group.last_day() >= today).map(group => Text(group.name))
   if names.is_empty() { "no group is reading it" } else { "for {names.join(" and ")}" }
@@ -146,7 +149,7 @@ fn add_shelf(
   for open in shelf.requests {
     collect_by = open.request.collect_by else continue
     by = libraries[open.library].policy.calendar.open_on_or_before(collect_by.day_number())
-    what = "{shelf.title.name} ({open.request.edition})"
+    what = book_name(shelf.title, open.request.edition)
     trips[open.library].collect.increment(Errand { by, what, note: readers(shelf.title, today) })
   }
 
@@ -158,7 +161,7 @@ fn add_shelf(
 
     policy = libraries[held.library].policy
     reason = reason_to_return(held, supply, policy, today, notice_days) else continue
-    book = "{shelf.title.name} ({held.loan.edition})"
+    book = book_name(shelf.title, held.loan.edition)
     trips[held.library].add_return(book, held.loan, held.return_by, reason.note())
   }
 }
@@ -257,24 +260,26 @@ fn Errand.return_line(self, today: Day) -> Text {
   "Return {@what} {deadline(@by, today)}: {@note}"
 }
 
+const not_checked = "The account couldn't be checked, so this may be out of date or incomplete."
+
+fn return_lines(errands: [Errand], today: Day) -> List<Text> {
+  claim every errand in errands { result.has(errand.return_line(today)) }
+
+  errands.sorted_by(errand => (errand.by, errand.what[..])).map(errand => errand.return_line(today))
+}
+
 fn Trip.lines(self, library: Library, today: Day) -> List<Text> {
   claim every errand in @give_back { result.has(errand.return_line(today)) }
 
   var lines = List<Text>()
-  if not library.is_current {
-    lines.push("The account couldn't be checked, so this may be out of date or incomplete.")
-  }
+  if not library.is_current { lines.push(not_checked) }
 
   for errand in @collect.keys().sorted_by(errand => (errand.by, errand.what[..])) {
     copies = (@collect.get(errand) else panic("it's a key")).with_noun("copy", "copies")
     lines.push("Collect {copies} of {errand.what} {deadline(errand.by, today)}: {errand.note}")
   }
 
-  for errand in @give_back.sorted_by(errand => (errand.by, errand.what[..])) {
-    lines.push(errand.return_line(today))
-  }
-
-  lines
+  lines + return_lines(@give_back, today)
 }
 
 fn shortage_line(shelf: Shelf, today: Day) -> Text? {
@@ -316,7 +321,50 @@ fn Trip.text(self, library: Library, today: Day) -> Text {
   section("At {library.name}", @lines(library, today))
 }
 
-pub fn list(titles: [Title], libraries: [Library], today: Day, notice_days: Days) -> Text {
+// A dropped library's closed days aren't known, so each of its loans goes back by its due date.
+fn last_trip(loans: [Loan], titles: [Title]) -> Trip {
+  claim every loan in loans { result.takes_back(loan, loan.due_day()) }
+
+  var books = Map<Text, Text>()
+  for title in titles {
+    for edition in title.editions { books[edition] = book_name(title, edition) }
+  }
+
+  var trip = Trip {}
+  for loan in loans {
+    book = books.get(loan.edition) else loan.edition
+    trip.add_return(book, loan, loan.due_day(), "no longer renewed")
+  }
+
+  trip
+}
+
+fn dropped_section(library: DroppedLibrary, titles: [Title], today: Day) -> Text {
+  claim if library.memory is some(memory) and last_trip(memory.loans(), titles) returns trip {
+    every errand in trip.give_back { result.contains(indented(errand.return_line(today))) }
+  }
+
+  var lines: List<Text> = ["This library is no longer in the config, so this may be out of date."]
+  if library.memory is some(memory) {
+    lines.append(return_lines(last_trip(memory.loans(), titles).give_back, today))
+    requests = memory.requests().size
+    if requests > 0 {
+      lines.push("Cancel {requests.with_noun("request", "requests")} there by hand.")
+    }
+  } else {
+    lines.push(not_checked)
+  }
+
+  section("At {library.name}", lines)
+}
+
+pub fn list(
+  titles: [Title],
+  libraries: [Library],
+  dropped_libraries: List<DroppedLibrary>?,  // This is none if they couldn't be looked for.
+  today: Day,
+  notice_days: Days,
+) -> Text {
   proved require share_no_edition(titles)
 
   // Each library has its part of the list, which asks for every loan whose last day is near.
@@ -328,11 +376,24 @@ pub fn list(titles: [Title], libraries: [Library], today: Day, notice_days: Days
     }
   }
 
+  claim if dropped_libraries is some(found) {
+    every library in found { result.contains(dropped_section(library, titles, today)) }
+  }
+
   all_shelves = shelves.gather(titles, libraries, today, :after_renewing)
   trips = plan_trips(all_shelves, libraries, today, notice_days)
   heading = "Library errands for {zone.format("%A %-d %B %Y", Moment.epoch() + 24h * today)}\n"
   var text = heading
   for at, library in libraries { append(edit text, trips[at].text(library, today)) }
+
+  if dropped_libraries is some(found) {
+    for library in found { append(edit text, dropped_section(library, titles, today)) }
+  } else {
+    append(
+      edit text,
+      "\nLibraries that have left the config couldn't be looked for, so this may be incomplete.\n",
+    )
+  }
 
   if text == heading {
     append(edit text, "\nThere's nothing to collect or return.\n")

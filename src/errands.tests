@@ -3,29 +3,31 @@ import ./calendar { Calendar }
 import ./dates { march, march_date }
 import ./samples { holes, library, loan }
 
-fn listed(title: Title, at: Library, day: Int) -> Text { list([title], [at], march(day), 7) }
+fn listed(title: Title, at: Library, day: Int) -> Text {
+  list([title], [at], some([]), march(day), 7)
+}
 
 test "the list says what to collect and return at each library, and what's short" {
   var town = library("town", [loan("t1", 7, 2), loan("t2", 30), loan("t3", 3, edition: "atlas")])
   town.policy.calendar = Calendar([:sunday], [])
   ready = ["r1", "r2"].map(id => Request { id, edition: "second", collect_by: march_date(9) })
   city = library("city", [], ready + [Request { id: "r3", edition: "first" }])
-  expect list([holes(4, finishes: 25)], [town, Library { ..city, is_current: false }], march(4), 7)
-    == """
-      Library errands for Thursday 4 March 2027
+  both = [town, Library { ..city, is_current: false }]
+  expect list([holes(4, finishes: 25)], both, some([]), march(4), 7) == """
+    Library errands for Thursday 4 March 2027
 
-      At town
-        Return atlas, copy t3, now (the last day was Wed 3 Mar): not one of the groups' books
-        Return Holes (first), copy t1, by Sat 6 Mar: in use until Sat 6 Mar
+    At town
+      Return atlas, copy t3, now (the last day was Wed 3 Mar): not one of the groups' books
+      Return Holes (first), copy t1, by Sat 6 Mar: in use until Sat 6 Mar
 
-      At city
-        The account couldn't be checked, so this may be out of date or incomplete.
-        Collect 2 copies of Holes (second) by Tue 9 Mar: for Otters
+    At city
+      The account couldn't be checked, so this may be out of date or incomplete.
+      Collect 2 copies of Holes (second) by Tue 9 Mar: for Otters
 
-      Running short
-        Holes: up to 3 copies from Thu 4 Mar, 3 requested
+    Running short
+      Holes: up to 3 copies from Thu 4 Mar, 3 requested
 
-      """
+    """
 }
 
 test "a copy is listed a week before it's due, and as soon as its group has finished" {

@@ -4,7 +4,7 @@ import sim
 import tasks
 import server/scenarios {
   checkpoint, move_clock, read_file, start_command, wait, CommandResult, Behavior, Peers,
-  run_command, set_peer, set_peer_behavior, write_file,
+  remove_file, run_command, set_peer, set_peer_behavior, write_file,
 }
 import ./house_rules { CountsFrom, HouseRules }
 import ./world { Book, FakeGroup, FakeLoan, FakeRequest, World }
@@ -1030,5 +1030,32 @@ test "however libraries leave and rejoin the config, a book is listed from its l
       expect since.outgoing_calls("").all(call => not left_out.has(call.peer))
       expect left_out.map(name => read_file("books/state/{name}.json")) == saved
     }
+  })
+}
+
+test "a library is dropped by its name in any case, and is listed by name until its file goes" {
+  in_january(() => {
+    configure(["CITY"])
+    for name in ["Town East", "Town", "City", "._Town"] { save_reading(name, [], ["x"]) }
+    expect headings() == ["At CITY", "At Town", "At Town East"]
+
+    remove_file("books/state/Town.json")
+    expect headings() == ["At CITY", "At Town East"]
+  })
+}
+
+fn headings() -> List<Text> {
+  run = run_command("books")
+  run.stdout.lines().filter(line => line.starts_with("At ")).map(line => Text(line))
+}
+
+test "whatever fails, a dropped library's book isn't left off the list without a warning" {
+  in_january(() => {
+    configure([])
+    save_reading("Town", [("T1", "x", "2027-01-09")])
+    run = simulate(() => run_command("books"))
+    expect run.stdout.is_empty()
+      or run.stdout.contains("copy T1,")
+      or run.stdout.contains("incomplete")
   })
 }

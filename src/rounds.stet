@@ -6,6 +6,7 @@ import ./api { Api }
 import ./calendar { Day }
 import ./config { Config, LibraryConfig, editions_are_not_shared }
 import ./desks { Desk }
+import ./dropped
 import ./errands
 import ./libraries { Library }
 import ./memory { Memory }
@@ -19,7 +20,7 @@ type Round { config: read Config, visits: List<Visit> }
 fn desk_for(folder: Path, given: LibraryConfig) -> Desk {
   library = Library { name: given.name, policy: given.policy(), memory: Memory() }
   api = Api { url: given.address(), token_file: "{folder}/tokens/{given.name}" }
-  Desk(library, api, "{folder}/state/{given.name}.json", 1s * given.settle_seconds)
+  Desk(library, api, desks.state_file(folder, given.name), 1s * given.settle_seconds)
 }
 
 fn today_in(local: Zone) -> Day { local.to_local(Clock.now()).date.day_number() }
@@ -221,7 +222,7 @@ fn Round.next_step(edit self, today: Day) -> List<Order> {
 
 pub data Report {
   list: Text,       // What the volunteers are to do.
-  went_well: Bool,  // This is false if a library didn't answer, so there's work to try again.
+  went_well: Bool,  // This is false if a library or the disk failed, so there's work to try again.
 }
 
 pub fn run(folder: Path, config: Config, local: Zone) -> Report {
@@ -237,9 +238,16 @@ pub fn run(folder: Path, config: Config, local: Zone) -> Report {
     })
   }
 
+  dropped_libraries = dropped.find(folder, config)
+  went_well = round.visits.all(visit => visit.went_well()) and dropped_libraries is not none
+
   proof editions_are_not_shared(config)
-  Report {
-    list: errands.list(config.titles, round.libraries(), today_in(local), config.notice_days),
-    went_well: round.visits.all(visit => visit.went_well()),
-  }
+  list = errands.list(
+    config.titles,
+    round.libraries(),
+    dropped_libraries,
+    today_in(local),
+    config.notice_days,
+  )
+  Report { list, went_well }
 }
