@@ -3,8 +3,8 @@ import json
 import sim
 import tasks
 import server/scenarios {
-  checkpoint, move_clock, read_file, start_command, wait, CommandResult, Behavior, Peers,
-  remove_file, run_command, set_peer, set_peer_behavior, write_file,
+  checkpoint, move_clock, read_file, start_command, wait, CommandResult, Behavior, Checkpoint,
+  Peers, remove_file, run_command, set_peer, set_peer_behavior, write_file,
 }
 import ./house_rules { CountsFrom, HouseRules }
 import ./world { Book, FakeGroup, FakeLoan, FakeRequest, World }
@@ -1057,5 +1057,89 @@ test "whatever fails, a dropped library's book isn't left off the list without a
     expect run.stdout.is_empty()
       or run.stdout.contains("copy T1,")
       or run.stdout.contains("incomplete")
+  })
+}
+
+// Runs a story in which City is closed from the 7th of January until the day that it `reopens`.
+fn with_city_closed(story: fn(), reopens: Int = 35, copies: Int = 1) {
+  rules = HouseRules { loan_days: 21, renewal_days: 21 }
+  holidays = days_from(january(7), january(reopens - 1))
+  Peers.set_rules("town", HouseRules { ..rules, max_renewals: 0 })
+  Peers.set_rules("city", HouseRules { ..rules, holidays })
+  Peers.set_groups([FakeGroup { book: :holes, copies, starts: january(2), finishes: january(47) }])
+  in_january(story)
+}
+
+fn wait_at_city(id: Str, has_arrived: Bool = false) {
+  day = january(if has_arrived { 4 } else { 7 })
+  Peers.hold(FakeRequest { library: "city", id, edition: "first", day })
+}
+
+// The group holds Town's copy, its replacement waits at City, and Town has another edition.
+fn await_replacement(due: Int = 9, on_shelf: Int = 5) {
+  Peers.lend(town_loan("t1", january(due)))
+  Peers.shelve("town", "second", on_shelf)
+  wait_at_city("waiting")
+}
+
+fn changes_sent(since: Checkpoint) -> List<Text> {
+  since.outgoing_calls("POST")
+    .filter(call => call.peer != "volunteers")
+    .map(call => "{call.peer} {call.text.words().get(1) else panic("a call has a path")}")
+}
+
+test "a request moves from a library that's shut for more than a week" {
+  with_city_closed(reopens: each(35, 15), story: () => {
+    await_replacement()
+    since = checkpoint()
+    run = run_command("books")
+    expect changes_sent(since) == ["city /cancellations", "town /requests"]
+    expect open_requests() == ["second at town"] and run.exit_code == 0
+    expect run.stdout.ends_with("Holes: up to 1 copy from Sun 10 Jan, 1 requested\n")
+  })
+}
+
+test "as many requests move as there are copies for, and one that has arrived moves last" {
+  with_city_closed(copies: 3, story: () => {
+    for id in ["arrived", "a", "b"] { wait_at_city(id, has_arrived: id == "arrived") }
+    Peers.shelve("town", "second", 2)
+    expect run_command("books").exit_code == 0
+    expect open_requests() == ["first at city", "second at town", "second at town"]
+    expect Peers.requests[0].id == "arrived"
+
+    since = checkpoint()
+    expect run_command("books").exit_code == 0 and changes_sent(since).is_empty()
+  })
+}
+
+test "a request doesn't move for a week's closure, an empty shelf, or a group that can wait" {
+  (reopens, on_shelf, due) = each((14, 5, 9), (35, 0, 9), (35, 5, 34))
+  with_city_closed(reopens: reopens, story: () => {
+    await_replacement(due, on_shelf)
+    since = checkpoint()
+    expect run_command("books").exit_code == 0 and changes_sent(since).is_empty()
+  })
+}
+
+test "a move that's refused leads back to the shut library, and ends there" {
+  with_city_closed(() => {
+    await_replacement()
+    set_peer_behavior("town", Behavior { path: "/requests", response: :status(409) })
+    since = checkpoint()
+    expect run_command("books").exit_code == 0
+    expect changes_sent(since) == ["city /cancellations", "town /requests", "city /requests"]
+    expect open_requests() == ["first at city"]
+  })
+}
+
+test "a move goes no further while its cancellation can't be checked" {
+  with_city_closed(() => {
+    await_replacement()
+    set_peer_behavior("city", Behavior { path: "/cancellations", response: :late(10s) })
+    since = checkpoint()
+    run = start_command("books")
+    wait(1m)
+    set_peer("city", :down)
+    expect run.wait_for_exit(10m) == 1 and changes_sent(since) == ["city /cancellations"]
   })
 }
