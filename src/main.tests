@@ -1143,3 +1143,69 @@ test "a move goes no further while its cancellation can't be checked" {
     expect run.wait_for_exit(10m) == 1 and changes_sent(since) == ["city /cancellations"]
   })
 }
+
+fn opening_day(library: Str) -> Int { Peers.rules(library).due_after(1, 0) }
+
+fn opens_within_a_week(library: Str) -> Bool { opening_day(library) <= 8 }
+
+// The most readers who go without before a library opens, though every request that can be
+// collected within a week is. It's negative if there are more of those than they need by then.
+fn left_waiting_for(library: Str) -> Int {
+  lacking = Peers.outlook(:holes, 1).filter((day, _) => day < opening_day(library)).values().max()
+  (lacking else 0) - Peers.requests.count(request => opens_within_a_week(request.library))
+}
+
+type Brief = Int where 0 <= it <= 9
+
+test "whichever libraries close, no reader waits for one while another has a copy to spare" (
+  closed_until: (Brief, Closure, Closure),
+  dues: [Closure; 5],
+  waiting: [(Bool, Bool); 4],
+  on_shelf: Brief,
+) {
+  for name, last in Map.of_pairs([
+    ("town", Int(closed_until.0)),
+    ("city", closed_until.1),
+    ("county", closed_until.2),
+  ]) {
+    Peers.set_rules(name, HouseRules { holidays: days_from(1, last), loan_days: 60 })
+  }
+
+  with_group(5, 50, () => {
+    for at, due in dues { Peers.lend(town_loan("t{at}", due, used: 2)) }
+    for at, (is_city, has_arrived) in waiting {
+      library = if is_city { "city" } else { "county" }
+      day = if has_arrived { -1 } else { 1 }
+      Peers.hold(FakeRequest { library, id: "w{at}", edition: "first", day })
+    }
+
+    Peers.shelve("town", "second", on_shelf)
+    before = copy Peers.requests
+    run_daily(1)
+    expect Peers.requests.size == min(4 + on_shelf, 5)
+    for request in before {
+      if Peers.requests.has(request) {
+        expect opens_within_a_week(request.library)
+          or left_waiting_for(request.library) <= 0
+          or not opens_within_a_week("town")
+          or Peers.stock[("town", "second")] == 0
+      } else {
+        expect opens_within_a_week("town") and not opens_within_a_week(request.library)
+      }
+    }
+
+    // With one move fewer, a reader would have been left waiting.
+    moved = before.filter(request => not Peers.requests.has(request))
+    expect moved.is_empty() or moved.any(request => left_waiting_for(request.library) >= 0)
+  })
+}
+
+test "whatever fails, a move leaves no more requests than are lacking, and is finished later" {
+  set_time_limit(120s)
+  with_city_closed(() => {
+    await_replacement()
+    _ = simulate(() => run_command("books"))
+    run_daily(1)
+    expect open_requests() == ["second at town"]
+  })
+}
