@@ -6,7 +6,6 @@
 - **Can two groups read one title?** We allow it. Their needs add up on the days when both are reading, and the title's shortage is that of its worst day.
 - **What if the shortage shrinks after a request is placed?** Rule 4 can't hold at every instant, since a refused renewal may later succeed. The excess is canceled in the round that sees it, or once the library can be reached. That includes requests that staff placed by hand for a listed edition.
 - **May a replacement be the same edition from the same library?** We read the spec as saying no. That source is asked only for what the groups would lack even if its own copies were all kept. If it's the only one, the title stays under "Running short", and a reader goes without until the copy has gone back and another has come.
-- **Should a request move when its library closes?** One that's already waiting stays where it is if the library opens before the shortage ends, so the group may go without until then. Moving it would give up its place, and the other library may refuse.
 - **When is a copy replaced if its renewal keeps failing?** A refusal brings a request at once. But if the library can't be reached, gives no answer, or has a damaged state file, the copy counts as renewable until its last day, so its replacement may come late. Asking sooner would place requests that are mostly canceled again.
 - **Should one unread library hold up all requests?** Until every library has been read once, nothing is requested anywhere, so a new library with a missing token stops all replacements. The alternative is to risk rule 4.
 - **May one failing library hold up the others?** Each step waits for all of them, so unanswered calls at one delay the next step everywhere, and the list, by its `settle_seconds` for each try. That's minutes by default, but the setting allows a whole day, in which the other readings would go stale.
@@ -15,9 +14,10 @@
 1. A renewal that got no answer is checked before it's repeated, even after a crash, so no allowance is wasted.
 2. A renewal that wouldn't move the due date is never sent.
 3. A book that a group still needs is renewed as late as possible, with days left to try again.
-4. Open requests for a title never exceed its projected shortage.
+4. Open requests for a title never exceed its projected shortage, even if a move meets lost replies or a crash.
 5. When a copy can't be kept until its group finishes, another edition or another library's copy is requested.
 6. No book that we know of becomes overdue without being on the volunteers' list, even once its library leaves the config.
+7. No request is given up for a move unless another copy was just seen on a shelf.
 
 ## Other rules
 - A copy that's due on the day that its group finishes is kept long enough.
@@ -32,6 +32,9 @@
 - Sources are tried by how long their copies would last, then in the config's order of editions and libraries. But libraries that stay closed until after the shortage has begun come last, in the order that they open, and are asked only for what's lacking from then on. Only copies that are on the shelf are requested.
 - Requests and cancellations are sent on closed days too. Requests whose copies have arrived are canceled last.
 - From a card's last open day on, the requests for the groups' books at that library are canceled, so that they can be made elsewhere. So is a request at a library that stays closed for as long as its title is short.
+- A library is *shut* if its first open day from today is more than seven days away. A request is moved from it if, on some day before it opens, the title lacks more copies than it has requests (even unchecked ones) at libraries that aren't shut, and if without that request the rules above would at once request a copy at one of those.
+- A move cancels the request, and places the new one in the same round, once the account shows the old one gone. After a refusal the usual order of sources goes on, perhaps back to the shut library. A request isn't moved in the round that placed it.
+- A title's requests move one at a time, once the round has nothing else to send. They go in the config's order of libraries, but those whose copies have arrived move last.
 - For a library that can't be reached, its last reading stands in, and its unchecked requests count as open. But no request is canceled in favor of one that's unchecked, or whose own cancellation is. Its copies don't make another library's too spare to renew, and while the groups rely on one of them, that title's spare copies are kept to their last days.
 - Nothing is requested anywhere while some library has no reading, new or saved, since its requests are unknown.
 - A damaged or unreadable file in state/ is left alone, and no change is sent to its library. Its account is still read, after `settle_seconds`, and stands in as a last reading does. Removing the file, or renaming a library, is safe once `settle_seconds` have passed since the last call.

@@ -1209,3 +1209,36 @@ test "whatever fails, a move leaves no more requests than are lacking, and is fi
     expect open_requests() == ["second at town"]
   })
 }
+
+test "when a move is refused, the title's other requests keep their places" {
+  with_city_closed(copies: 3, story: () => {
+    for id in ["a", "b", "c"] { wait_at_city(id) }
+    Peers.shelve("town", "second", 5)
+    set_peer_behavior("town", Behavior { path: "/requests", response: :status(409) })
+    run_daily(1)
+    expect Peers.requests.map(request => request.id) == ["b", "c", "r1"]
+  })
+}
+
+test "a request isn't given up for a shelf that can't be seen" {
+  with_city_closed(() => {
+    await_replacement()
+    set_peer_behavior("town", Behavior { path: each("/stock", "/account"), response: :status(500) })
+    since = checkpoint()
+    expect run_command("books").exit_code == 1 and changes_sent(since).is_empty()
+  })
+}
+
+test "a request isn't moved in the round that placed it" {
+  with_city_closed(() => {
+    Peers.shelve("city", "first", 1)
+    set_peer_behavior("city", Behavior { path: "/requests", delay: 10s })
+    first = start_command("books")
+    wait(5s)
+    Peers.shelve("town", "second", 1)
+    expect first.wait_for_exit(10m) == 0 and open_requests() == ["first at city"]
+
+    run_daily(1)
+    expect open_requests() == ["second at town"]
+  })
+}

@@ -267,6 +267,6 @@ spec fn cancels(order: Order, open: OpenRequest) -> Bool {
   order.library == open.library and order.change is :cancel(id) and id == open.request.id
 }
 
-fn cancellation(open: OpenRequest) -> Order {
+pub fn cancellation(open: OpenRequest) -> Order {
   Order { library: open.library, change: :cancel(open.request.id) }
 }

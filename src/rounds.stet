@@ -10,8 +10,9 @@ import ./dropped
 import ./errands
 import ./libraries { Library }
 import ./memory { Memory }
+import ./moves
 import ./replacements { Offer, Source }
-import ./shelves { Shelf }
+import ./shelves { OpenRequest, Shelf }
 import ./titles { Title, missing_on, share_no_edition }
 import ./visits { Visit }
 
@@ -112,6 +113,20 @@ spec fn take_up(orders: [Order], offer: Offer, shelf: Shelf) -> Bool {
   replacements.is_taken_up(offer, shelf, new_requests(orders, shelf.title))
 }
 
+fn Round.sources(self, shelf: Shelf, libraries: [Library], today: Day) -> List<Source> {
+  replacements.sources(shelf, libraries, today, @config.lead_days)
+    .filter(source => @visits[source.library].may_try(:request(source.edition)))
+}
+
+fn Round.look_up(edit self, sources: [List<Source>]) {
+  var editions = @visits.map(_ => Set<Text>())
+  for of_shelf in sources {
+    for source in of_shelf { editions[source.library].add(source.edition) }
+  }
+
+  tasks.each(edit @visits, (at, visit) => visit.look_up(editions[at].keys()))
+}
+
 fn Round.offer(self, source: Source) -> Offer {
   Offer { source, available: @visits[source.library].stock_of(source.edition) }
 }
@@ -135,18 +150,8 @@ fn Round.requests(
     }
   }
 
-  sources = all_shelves.map(shelf => {
-    replacements.sources(shelf, libraries, today, @config.lead_days)
-      .filter(source => @visits[source.library].may_try(:request(source.edition)))
-  })
-
-  var editions = @visits.map(_ => List<Text>())
-  for of_title in sources {
-    for source in of_title { editions[source.library].push(source.edition) }
-  }
-
-  tasks.each(edit @visits, (at, visit) => visit.look_up(editions[at]))
-
+  sources = all_shelves.map(shelf => @sources(shelf, libraries, today))
+  @look_up(sources)
   offers = sources.map(of_title => of_title.map(source => @offer(source)))
   requests_for_all(all_shelves, offers, today)
 }
@@ -220,6 +225,35 @@ fn Round.next_step(edit self, today: Day) -> List<Order> {
   cancellations + @requests(all_shelves, libraries, today)
 }
 
+// A request, and the shelf and the sources that there would be without it.
+data Move { from: OpenRequest, rest: Shelf, sources: List<Source> }
+
+fn Round.possible_moves(self, shelf: Shelf, libraries: [Library], today: Day) -> List<Move> {
+  movable = shelf.requests.filter(open => @visits[open.library].may_move(open.request.id))
+  moves.candidates(shelf, movable, libraries, today).map(from => {
+    rest = moves.without(shelf, from)
+    sources = @sources(rest, libraries, today)
+    Move { from, rest, sources }
+  })
+}
+
+// Cancels at most one request for each title, so that no more give up their places until the round
+// has seen how that one fares.
+fn Round.begin_moves(edit self, today: Day) -> List<Order> {
+  proof editions_are_not_shared(@config)
+  libraries = @libraries()
+  all_shelves = shelves.gather(@config.titles, libraries, today, :after_renewing)
+  plans = all_shelves.map(shelf => @possible_moves(shelf, libraries, today))
+  @look_up(plans.flat_map(of_title => of_title.map(move => move.sources)))
+  plans.filter_map(of_title => {
+    move = try of_title.first_where(move => {
+      moves.has_destination(move.rest, move.sources.map(source => @offer(source)), libraries, today)
+    })
+
+    replacements.cancellation(move.from)
+  })
+}
+
 pub data Report {
   list: Text,       // What the volunteers are to do.
   went_well: Bool,  // This is false if a library or the disk failed, so there's work to try again.
@@ -229,9 +263,12 @@ pub fn run(folder: Path, config: Config, local: Zone) -> Report {
   visits = tasks.map(config.libraries, given => Visit.begin(desk_for(folder, given)))
   var round = Round { config, visits }
 
-  // Each step is planned afresh, once every library has finished the one before.
+  // Each step is planned afresh, once every library has finished the one before. Moves come last,
+  // so that a copy on a shelf goes to a new request before an old one is given up for it.
   loop {
-    orders = round.next_step(today_in(local))
+    today = today_in(local)
+    var orders = round.next_step(today)
+    if orders.is_empty() { orders = round.begin_moves(today) }
     if orders.is_empty() { break }
     tasks.each(edit round.visits, (at, visit) => {
       visit.carry_out(orders.filter(order => order.library == at).map(order => order.change))

@@ -11,6 +11,7 @@ type Progress = unanswered(times: Int) | answered | given_up
 
 pub type Visit {
   pub readonly desk: Desk,
+  earlier_requests: Set<Text>,  // The ids of those that were open when the round began.
   tried: Map<Change, Progress> = Map(),
   stock: Map<Text, Size> = Map(),  // The editions that have been looked up.
   stalled: Set<Text> = Set(),
@@ -24,13 +25,18 @@ pub fn Visit.begin(take desk: Desk) -> Visit {
     Log.line("{desk.library.name}: can't check the account: {e}")
   }
 
-  Visit { desk }
+  earlier_requests = Set.of(desk.library.memory.requests().map(request => request.id))
+  Visit { desk, earlier_requests }
 }
 
 pub fn Visit.library(self) -> Library { Library { ..@desk.library, stalled: @stalled } }
 
 pub fn Visit.may_try(self, change: Change) -> Bool {
   @desk.library.is_current and @tried.get(change) is none | some(:unanswered(_))
+}
+
+pub fn Visit.may_move(self, request: Str) -> Bool {
+  @earlier_requests.has(request) and @may_try(:cancel(request))
 }
 
 pub fn Visit.look_up(edit self, editions: [Text]) {

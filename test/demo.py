@@ -17,11 +17,11 @@ def day(offset):
 
 
 class Library:
-    """Never closes, and renews twice, for three weeks each time."""
+    """Renews twice, for three weeks each time."""
 
     def __init__(self, name):
         self.name, self.loans, self.requests, self.stock = name, {}, {}, {}
-        self.renewals, self.replies_to_lose = [], 0
+        self.renewals, self.replies_to_lose, self.closed_dates = [], 0, []
         self.lock = threading.Lock()
         self.server = Server(("127.0.0.1", 0), Handler)
         self.server.library = self
@@ -94,7 +94,8 @@ def write_folder(folder, libraries, titles):
         (tokens / library.name).write_text(f"{library.name}-token\n")
     rules = {"loan_days": 21, "renewal_days": 21, "max_renewals": 2, "settle_seconds": 1}
     listed = [
-        {"name": each.name, "url": f"http://127.0.0.1:{each.server.server_port}", **rules}
+        {"name": each.name, "url": f"http://127.0.0.1:{each.server.server_port}",
+         "closed_dates": each.closed_dates, **rules}
         for each in libraries
     ]
     config = json.dumps({"libraries": listed, "titles": titles}, indent=2)

@@ -42,3 +42,16 @@ listed = run("large")
 assert sum(len(library.renewals) for library in libraries) == 2000
 assert sum(len(library.requests) for library in libraries) == 1000
 assert listed.count("Collect") == 1000 and listed.count("Return") == 1000
+
+# One library shuts with 100 of those requests, and another has the copies.
+shut, other = libraries[3], libraries[4]
+shut.closed_dates = [demo.day(offset) for offset in range(12)]
+for request in shut.requests.values():
+    other.stock[request["edition"]] = 1
+demo.write_folder("large", libraries, titles)
+run("large")
+assert not shut.requests and len(other.requests) == 200
+
+# Then they all leave the config.
+demo.write_folder("large", [], titles)
+assert run("large").count("no longer renewed") == 30_000
