@@ -4,10 +4,13 @@ import ./calendar { Day }
 import ./libraries { Library }
 import ./replacements { Offer }
 import ./shelves { OpenRequest, Shelf }
+import ./titles { missing_on }
 
 const longest_wait = 7  // In days.
 
-fn is_shut(library: Library, today: Day) -> Bool {
+pub fn is_shut(library: Library, today: Day) -> Bool {
+  claim result == every day in today..=today + 7 { not library.policy.calendar.is_open(day) }
+
   library.policy.calendar.open_on_or_after(today) > today + longest_wait
 }
 
@@ -24,7 +27,19 @@ fn requests_within_reach(shelf: Shelf, libraries: [Library], today: Day) -> Int 
 
 // Whether a library is shut, and the groups will go without before it opens, for all that's been
 // requested at those that aren't.
-fn keeps_groups_waiting(library: Library, shelf: Shelf, libraries: [Library], today: Day) -> Bool {
+pub fn keeps_groups_waiting(
+  library: Library,
+  shelf: Shelf,
+  libraries: [Library],
+  today: Day,
+) -> Bool {
+  claim result
+    == (is_shut(library, today)
+      and any day in today..library.policy.calendar.open_on_or_after(today) {
+        missing_on(shelf.title, shelf.last_days(), day)
+          > requests_within_reach(shelf, libraries, today)
+      })
+
   opens = library.policy.calendar.open_on_or_after(today)
   is_shut(library, today)
     and shelf.title.shortage(shelf.last_days(), today, opens - 1)
@@ -39,6 +54,10 @@ pub fn candidates(
   libraries: [Library],
   today: Day,
 ) -> List<OpenRequest> {
+  claim every open in result {
+    movable.has(open) and keeps_groups_waiting(libraries[open.library], shelf, libraries, today)
+  }
+
   var found = List<OpenRequest>()
   for open in movable.sorted_by(open => open.request.collect_by is not none) {
     if not found.any(
@@ -57,5 +76,13 @@ pub fn without(shelf: Shelf, gone: OpenRequest) -> Shelf {
 
 // Whether the usual rules would take up one of these offers at a library that isn't shut.
 pub fn has_destination(shelf: Shelf, offers: [Offer], libraries: [Library], today: Day) -> Bool {
+  claim if result {
+    any offer in offers {
+      offer.available > 0
+        and libraries.get(offer.source.library) is some(library)
+        and not is_shut(library, today)
+    }
+  }
+
   replacements.requests(shelf, offers).any(order => not is_shut(libraries[order.library], today))
 }

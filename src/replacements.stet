@@ -263,7 +263,7 @@ pub fn cancel_stranded(
     .map(open => cancellation(open))
 }
 
-spec fn cancels(order: Order, open: OpenRequest) -> Bool {
+pub spec fn cancels(order: Order, open: OpenRequest) -> Bool {
   order.library == open.library and order.change is :cancel(id) and id == open.request.id
 }
 

@@ -228,7 +228,16 @@ fn Round.next_step(edit self, today: Day) -> List<Order> {
 // A request, and the shelf and the sources that there would be without it.
 data Move { from: OpenRequest, rest: Shelf, sources: List<Source> }
 
+spec fn Move.is_worth_making(self, shelf: Shelf, libraries: [Library], today: Day) -> Bool {
+  shelf.requests.has(@from)
+    and libraries.get(@from.library) is some(library)
+    and moves.keeps_groups_waiting(library, shelf, libraries, today)
+    and every source in @sources { shelf.title.editions.has(source.edition) }
+}
+
 fn Round.possible_moves(self, shelf: Shelf, libraries: [Library], today: Day) -> List<Move> {
+  claim every move in result { move.is_worth_making(shelf, libraries, today) }
+
   movable = shelf.requests.filter(open => @visits[open.library].may_move(open.request.id))
   moves.candidates(shelf, movable, libraries, today).map(from => {
     rest = moves.without(shelf, from)
@@ -237,21 +246,59 @@ fn Round.possible_moves(self, shelf: Shelf, libraries: [Library], today: Day) ->
   })
 }
 
+spec fn Round.has_seen_a_copy_for(self, move: Move, libraries: [Library], today: Day) -> Bool {
+  any source in move.sources {
+    @visits.get(source.library) is some(visit)
+      and visit.has_seen_a_copy(source.edition)
+      and libraries.get(source.library) is some(library)
+      and not moves.is_shut(library, today)
+  }
+}
+
+// Cancels the first of these requests that has somewhere to go.
+fn Round.first_move(self, possible: [Move], libraries: [Library], today: Day) -> Order? {
+  claim if result is some(order) {
+    any move in possible {
+      replacements.cancels(order, move.from) and @has_seen_a_copy_for(move, libraries, today)
+    }
+  }
+
+  for move in possible {
+    offers = move.sources.map(source => @offer(source))
+    if moves.has_destination(move.rest, offers, libraries, today) {
+      return replacements.cancellation(move.from)
+    }
+  }
+
+  none
+}
+
 // Cancels at most one request for each title, so that no more give up their places until the round
 // has seen how that one fares.
 fn Round.begin_moves(edit self, today: Day) -> List<Order> {
+  // It places no request, so it can't take a title above its shortage.
+  claim every order in result { order.change is :cancel(_) }
+
+  // A request is given up only if it keeps the groups waiting, and another copy is within reach.
+  claim if (old self).libraries() returns known
+      and shelves.gather(@config.titles, known, today, :after_renewing) returns gathered {
+    every order in result {
+      any shelf in gathered {
+        any move: Move {
+          replacements.cancels(order, move.from)
+            and move.is_worth_making(shelf, known, today)
+            and @has_seen_a_copy_for(move, known, today)
+        }
+      }
+    }
+  }
+
   proof editions_are_not_shared(@config)
   libraries = @libraries()
   all_shelves = shelves.gather(@config.titles, libraries, today, :after_renewing)
-  plans = all_shelves.map(shelf => @possible_moves(shelf, libraries, today))
-  @look_up(plans.flat_map(of_title => of_title.map(move => move.sources)))
-  plans.filter_map(of_title => {
-    move = try of_title.first_where(move => {
-      moves.has_destination(move.rest, move.sources.map(source => @offer(source)), libraries, today)
-    })
-
-    replacements.cancellation(move.from)
-  })
+  possible = all_shelves.map(shelf => @possible_moves(shelf, libraries, today))
+  @look_up(possible.flat_map(of_title => of_title.map(move => move.sources)))
+  possible.filter_map(of_title => @first_move(of_title, libraries, today))
 }
 
 pub data Report {

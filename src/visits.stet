@@ -46,6 +46,10 @@ pub fn Visit.look_up(edit self, editions: [Text]) {
   }
 }
 
+pub spec fn Visit.has_seen_a_copy(self, edition: Text) -> Bool {
+  @stock.get(edition) is some(count) and count > 0
+}
+
 pub fn Visit.stock_of(self, edition: Str) -> Size {
   @stock.get(edition) else panic("the edition was looked up")
 }
