@@ -1242,3 +1242,31 @@ test "a request isn't moved in the round that placed it" {
     expect open_requests() == ["second at town"]
   })
 }
+
+test "the list says which unread libraries are holding requests back" {
+  in_january(() => {
+    configure(["Village", "Town", "City"], otters_read_holes)
+    save_reading("Town", [("T1", "x", "2027-01-09")])
+    run = run_command("books")
+    expect run.stdout == """
+      Library errands for Thursday 7 January 2027
+
+      At Village
+        The account couldn't be checked, so this may be out of date or incomplete.
+
+      At Town
+        The account couldn't be checked, so this may be out of date or incomplete.
+        Return Holes (x), copy T1, by Sat 9 Jan: in use until Sat 9 Jan
+
+      At City
+        The account couldn't be checked, so this may be out of date or incomplete.
+
+      Running short
+        Nothing can be requested until Village's account has been read.
+        Nothing can be requested until City's account has been read.
+        Holes: up to 1 copy from Sun 10 Jan, 0 requested
+
+      """
+    expect run.exit_code == 1
+  })
+}
