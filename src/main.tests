@@ -1270,3 +1270,33 @@ test "the list says which unread libraries are holding requests back" {
     expect run.exit_code == 1
   })
 }
+
+type StateFile = missing | saved | damaged
+
+test "whichever accounts can be read, a copy that's on a shelf is requested or the list says why not" (
+  accounts: [(Bool, StateFile); 2],
+  copies: Few,
+) {
+  Peers.set_rules("county", HouseRules {})
+  with_group(copies, 20, () => {
+    Peers.shelve("county", "first", 5)
+    var reasons = ""
+    for at, name in ["town", "city"] {
+      (has_token, state_file) = accounts[at]
+      if not has_token { remove_file("books/tokens/{name}") }
+      match state_file {
+        :missing => {}
+        :saved => save_reading(name, [])
+        :damaged => write_file("books/state/{name}.json", "[")
+      }
+
+      if not has_token and state_file is not :saved {
+        reasons.add("  Nothing can be requested until {name}'s account has been read.\n")
+      }
+    }
+
+    list = run_command("books").stdout
+    expect (Peers.requests.size < copies) == list.contains("Nothing can be requested")
+    expect (copies > 0) == list.contains("Running short\n{reasons}  Holes:")
+  })
+}
