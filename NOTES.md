@@ -36,7 +36,7 @@
 - A move cancels the request, and places the new one in the same round, once the account shows the old one gone. After a refusal the usual order of sources goes on, perhaps back to the shut library. A request isn't moved in the round that placed it.
 - A title's requests move one at a time, once the round has nothing else to send. They go in the config's order of libraries, but those whose copies have arrived move last.
 - For a library that can't be reached, its last reading stands in, and its unchecked requests count as open. But no request is canceled in favor of one that's unchecked, or whose own cancellation is. Its copies don't make another library's too spare to renew, and while the groups rely on one of them, that title's spare copies are kept to their last days.
-- Nothing is requested anywhere while some library has no reading, new or saved, since its requests are unknown.
+- Nothing is requested anywhere while a configured library has no reading, new or saved, since its requests are unknown. Whenever "Running short" appears, it begins with a line that says so for each such library, in the config's order.
 - A damaged or unreadable file in state/ is left alone, and no change is sent to its library. Its account is still read, after `settle_seconds`, and stands in as a last reading does. Removing the file, or renaming a library, is safe once `settle_seconds` have passed since the last call.
 - A book whose edition isn't in the config is never renewed or canceled, but is listed for collection and return.
 - A dropped library (README.md) is listed after the configured ones, in order of name, with capitals first. Every loan in its last reading is to be returned by its due date, however far off, and the reading's requests are to be canceled by hand. With neither, it has no section. If its file is damaged or unreadable, its section says that the account couldn't be checked.

@@ -288,6 +288,14 @@ fn shortage_line(shelf: Shelf, today: Day) -> Text? {
   "{shelf.title.name}: up to {copies} from {short_date(first_day)}, {shelf.open_requests()} requested"
 }
 
+fn running_short(all_shelves: [Shelf], libraries: [Library], today: Day) -> List<Text> {
+  shortages = all_shelves.filter_map(shelf => shortage_line(shelf, today))
+  if shortages.is_empty() { return [] }
+  unread = libraries.filter(library => library.memory.account is none)
+  unread.map(library => "Nothing can be requested until {library.name}'s account has been read.")
+    + shortages
+}
+
 // A library's text mustn't be able to add lines of its own, or to steer a terminal.
 fn indented(line: Str) -> Text {
   claim result == "  {printf.replace_control_chars(line)}\n"
@@ -399,7 +407,6 @@ pub fn list(
     append(edit text, "\nThere's nothing to collect or return.\n")
   }
 
-  shortages = all_shelves.filter_map(shelf => shortage_line(shelf, today))
-  append(edit text, section("Running short", shortages))
+  append(edit text, section("Running short", running_short(all_shelves, libraries, today)))
   text
 }
