@@ -1,14 +1,7 @@
 # Notes
 
 ## Open questions about the spec
-- **How do the libraries take calls?** The spec names no system. The program speaks one small JSON API of its own (README.md), so a real library needs an adapter.
-- **What does a closed day stop?** We assume that a closed library renews nothing and takes no returns, and that it moves a due date on to its next open day.
-- **Can two groups read one title?** We allow it. Their needs add up on the days when both are reading, and the title's shortage is that of its worst day.
-- **What if the shortage shrinks after a request is placed?** Rule 4 can't hold at every instant, since a refused renewal may later succeed. The excess is canceled in the round that sees it, or once the library can be reached. That includes requests that staff placed by hand for a listed edition.
-- **May a replacement be the same edition from the same library?** We read the spec as saying no. That source is asked only for what the groups would lack even if its own copies were all kept. If it's the only one, the title stays under "Running short", and a reader goes without until the copy has gone back and another has come.
-- **When is a copy replaced if its renewal keeps failing?** A refusal brings a request at once. But if the library can't be reached, gives no answer, or has a damaged state file, the copy counts as renewable until its last day, so its replacement may come late. Asking sooner would place requests that are mostly canceled again.
-- **Should one unread library hold up all requests?** Until every library has been read once, nothing is requested anywhere, so a new library with a missing token stops all replacements. The alternative is to risk rule 4.
-- **May one failing library hold up the others?** Each step waits for all of them, so unanswered calls at one delay the next step everywhere, and the list, by its `settle_seconds` for each try. That's minutes by default, but the setting allows a whole day, in which the other readings would go stale.
+None.
 
 ## Rules that must always hold
 1. A renewal that got no answer is checked before it's repeated, even after a crash, so no allowance is wasted.
@@ -20,10 +13,15 @@
 7. No request is given up for a move unless another copy was just seen on a shelf.
 
 ## Other rules
+- A closed library renews nothing and takes no returns, and moves a due date on to its next open day.
+- Groups may share a title. Their needs add up on the days when both are reading, and the title's shortage is that of its worst day.
+- If a shortage shrinks, the excess requests are canceled in the round that sees it, or once their library can be reached. That includes those placed by hand for a listed edition.
+- A replacement is never the same edition from the same library. That source is asked only for what the groups would lack even if its own copies were all kept.
 - A copy that's due on the day that its group finishes is kept long enough.
 - The groups rely on the copies that last longest. The rest are spare: they aren't renewed, and are listed for return at once, unless a renewal is failing or a library can't be reached (see below).
 - An overdue copy that's still needed is renewed if the library allows it. From its last day on, an unrenewed copy isn't counted on. If it can't be renewed, and its title is short today, it's listed as "still needed, but can't be kept".
 - A refused renewal is tried again in each later round. Until it succeeds, the copy counts as lost on its due date.
+- A copy whose renewal fails without a refusal counts as renewable until its last day, so its replacement may come late.
 - If a round's tries leave a due date where it was, for any reason, that copy doesn't make another too spare to renew. While the groups count on a renewal whose time has come, that title's spare copies are kept to their last days.
 - If a library uses up a renewal without moving the due date, that loan isn't renewed again at that date.
 - A change that gets no answer is sent at most three times in a round. After that, or a refusal, a request goes to the next source.
