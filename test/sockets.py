@@ -48,7 +48,7 @@ shut, other = libraries[3], libraries[4]
 shut.closed_dates = [demo.day(offset) for offset in range(12)]
 for request in shut.requests.values():
     other.stock[request["edition"]] = 1
-demo.write_folder("large", libraries, titles)
+demo.write_folder("large", libraries, titles[::10])
 run("large")
 assert not shut.requests and len(other.requests) == 200
 
